@@ -1,0 +1,96 @@
+// Beads, and how their roughness adds up.
+import ./pitch { Pitch }
+import ./roughness { Curve }
+
+pub const slot_count = 6
+
+// Each bead keeps one slot for as long as it's on the line, and gets its color from that.
+pub type Slot = Int where 0 <= it < slot_count
+
+pub type Hold = loose | held | pinned
+pub data Bead { pitch: Pitch, hold: Hold = :loose }
+pub type Slots = [Bead?; 6]
+
+type Count = Int where 0 <= it <= slot_count
+
+// The roughness between a tone at this pitch and the beads in the first `count` slots, leaving out
+// the listener.
+pub fn felt(slots: Slots, curve: Curve, at: Pitch, listener: Slot?, count: Count) -> Int {
+  decreases count
+
+  if count == 0 { return 0 }
+  last = count - 1
+  earlier = felt(slots, curve, at, listener, last)
+  bead = slots[last] else return earlier
+  if listener == last { earlier } else { earlier + curve.between(at, bead.pitch) }
+}
+
+// The roughness of every pair among the beads in the first `count` slots.
+pub fn total(slots: Slots, curve: Curve, count: Count) -> Int {
+  decreases count
+
+  if count == 0 { return 0 }
+  last = count - 1
+  earlier = total(slots, curve, last)
+  bead = slots[last] else return earlier
+  earlier + felt(slots, curve, bead.pitch, none, last)
+}
+
+pub spec fn changes_only(changed: Slot, before: Slots, after: Slots) -> Bool {
+  every slot in 0..slot_count { slot == changed or after[slot] == before[slot] }
+}
+
+// When one bead moves, the total changes by just as much as what that bead feels. So a bead that
+// goes down its own landscape takes the total down with it.
+pub proof fn total_follows_felt(
+  before: Slots,
+  after: Slots,
+  curve: Curve,
+  moved: Slot,
+  from: Pitch,
+  to: Pitch,
+  count: Count,
+) {
+  require changes_only(moved, before, after)
+  require before[moved]?.pitch == from, after[moved]?.pitch == to
+  claim total(after, curve, count) - total(before, curve, count)
+    == if moved < count {
+      felt(before, curve, to, moved, count) - felt(before, curve, from, moved, count)
+    } else {
+      0
+    }
+
+  if count == 0 { return }
+  last = count - 1
+  total_follows_felt(before, after, curve, moved, from, to, last)
+  felt_after_move(before, after, curve, moved, from, to, from, last)
+  felt_after_move(before, after, curve, moved, from, to, to, last)
+  if before[last] is some(bead) {
+    felt_after_move(before, after, curve, moved, from, to, bead.pitch, last)
+  }
+}
+
+// What a tone feels is what it feels from the bead that moved, and what it feels from the rest.
+proof fn felt_after_move(
+  before: Slots,
+  after: Slots,
+  curve: Curve,
+  moved: Slot,
+  from: Pitch,
+  to: Pitch,
+  at: Pitch,
+  count: Count,
+) {
+  require changes_only(moved, before, after)
+  require before[moved]?.pitch == from, after[moved]?.pitch == to
+
+  spec rest = felt(before, curve, at, moved, count)
+  claim felt(before, curve, at, none, count)
+    == rest + if moved < count { curve.between(at, from) } else { 0 }
+  claim felt(after, curve, at, none, count)
+    == rest + if moved < count { curve.between(at, to) } else { 0 }
+
+  if count > 0 {
+    felt_after_move(before, after, curve, moved, from, to, at, count - 1)
+  }
+}

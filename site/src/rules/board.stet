@@ -1,0 +1,121 @@
+// The beads on the pitch line, and the only ways that they can move.
+import ./beads { Bead, Hold, Slot, Slots, changes_only, slot_count }
+import ./pitch { Pitch }
+import ./roughness { Curve }
+
+// The slots are private to write, so the claims in this file cover every change to a bead.
+pub type Board { pub readonly slots: Slots = [none; 6] }
+
+pub fn Board.new() -> Board { Board {} }
+
+pub fn Board.has(self, slot: Slot, hold: Hold) -> Bool { @slots[slot]?.hold == hold }
+
+// Every bead that was pinned is still there, pinned at the same pitch.
+spec fn keeps_pins(before: Slots, after: Slots) -> Bool {
+  every slot in 0..slot_count {
+    if before[slot]?.hold == Hold.pinned { after[slot] == before[slot] }
+  }
+}
+
+// Returns the new bead's slot, or none if the line is full.
+pub fn Board.add(edit self, bead: Bead) -> Slot? {
+  claim keeps_pins(old @slots, @slots)
+  claim (result is none) == (every slot in 0..slot_count { old @slots[slot] is not none })
+  claim if result is some(slot) {
+    @slots[slot] == bead and changes_only(slot, old @slots, @slots)
+  }
+
+  for slot in 0..slot_count {
+    if @slots[slot] is none {
+      @slots[slot] = bead
+      return slot
+    }
+  }
+
+  none
+}
+
+pub fn Board.remove(edit self, slot: Slot) {
+  claim @slots[slot] is none and changes_only(slot, old @slots, @slots)
+
+  @slots[slot] = none
+}
+
+// Pins a bead where it is, even if it's being held, or else frees one that was pinned.
+pub fn Board.toggle_pin(edit self, slot: Slot) {
+  claim @slots[slot]?.pitch == old @slots[slot]?.pitch and changes_only(slot, old @slots, @slots)
+
+  if edit @slots[slot] is some(bead) {
+    bead.hold = if bead.hold == :pinned { :loose } else { :pinned }
+  }
+}
+
+// The roughness of every pair of beads, added up.
+pub fn Board.roughness(self, curve: Curve) -> Int { beads.total(@slots, curve, slot_count) }
+
+// The roughness between a tone at this pitch and every bead except the listener.
+pub fn Board.felt_at(self, curve: Curve, at: Pitch, listener: Slot?) -> Int {
+  beads.felt(@slots, curve, at, listener, slot_count)
+}
+
+// No loose bead could get smoother by moving a cent either way.
+spec fn Board.is_at_rest(self, curve: Curve, slot: Slot) -> Bool {
+  bead = @slots[slot] else return true
+  bead.hold != :loose or every near: Pitch {
+    if (near - bead.pitch).abs() <= 1 {
+      @felt_at(curve, near, slot) >= @felt_at(curve, bead.pitch, slot)
+    }
+  }
+}
+
+// Only loose beads have changed. Each is still loose, and is within a cent of where it was.
+spec fn has_rolled(before: Bead?, after: Bead?) -> Bool {
+  (some(from), some(to)) = (before, after) else return before == after
+  from == to or (from.hold == :loose and to.hold == :loose and (to.pitch - from.pitch).abs() == 1)
+}
+
+// One settling step, in which each loose bead in turn rolls a cent downhill if it can. Returns
+// whether any of them did.
+pub fn Board.settle(edit self, curve: Curve) -> Bool {
+  claim keeps_pins(old @slots, @slots)
+  claim every slot: Slot { has_rolled(old @slots[slot], @slots[slot]) }
+  claim @roughness(curve) <= old @roughness(curve)
+  claim if result { @roughness(curve) < old @roughness(curve) }
+  claim if not result {
+    @slots == old @slots and every slot: Slot { @is_at_rest(curve, slot) }
+  }
+
+  var has_moved = false
+  for slot in 0..slot_count {
+    invariant every done in 0..slot { has_rolled(old @slots[done], @slots[done]) }
+    invariant every later in slot..slot_count { @slots[later] == old @slots[later] }
+    invariant if has_moved { @roughness(curve) < old @roughness(curve) }
+    invariant if not has_moved {
+      identical(self, old self) and every done in 0..slot { @is_at_rest(curve, done) }
+    }
+
+    if @roll(curve, slot) { has_moved = true }
+  }
+
+  has_moved
+}
+
+fn Board.roll(edit self, curve: Curve, slot: Slot) -> Bool {
+  claim changes_only(slot, old @slots, @slots) and has_rolled(old @slots[slot], @slots[slot])
+  claim if result { @roughness(curve) < old @roughness(curve) }
+  claim if not result { identical(self, old self) and @is_at_rest(curve, slot) }
+
+  bead = @slots[slot] else return false
+  if bead.hold != :loose { return false }
+  next = @downhill(curve, slot, bead.pitch) else return false
+  @slots[slot] = Bead { pitch: next }
+  proof beads.total_follows_felt(old @slots, @slots, curve, slot, bead.pitch, next, slot_count)
+  true
+}
+
+// The smoother of the two neighboring pitches, if it's smoother than this one.
+fn Board.downhill(self, curve: Curve, slot: Slot, from: Pitch) -> Pitch? {
+  (below, above) = (max(from - 1, pitch.lowest), min(from + 1, pitch.highest))
+  best = if @felt_at(curve, below, slot) < @felt_at(curve, above, slot) { below } else { above }
+  if @felt_at(curve, best, slot) < @felt_at(curve, from, slot) { best } else { none }
+}

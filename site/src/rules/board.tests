@@ -1,0 +1,62 @@
+import ./voice { Preset, Voice }
+
+fn board_of(beads: [Bead]) -> Board {
+  var board = Board()
+  for bead in beads { _ = board.add(bead) }
+  board
+}
+
+fn pinned(pitch: Pitch) -> Bead { Bead { pitch, hold: :pinned } }
+
+fn pitches(board: Board) -> List<Int> { board.slots.filter_map(bead => Int(try bead?.pitch)) }
+
+fn at_rest(beads: [Bead], preset: Preset) -> List<Int> {
+  curve = Curve.of(Voice.of(preset))
+  var board = board_of(beads)
+  while board.settle(curve) {}
+  pitches(board)
+}
+
+test "a bead rolls into the nearest valley, from either side" {
+  expect at_rest([pinned(0), Bead { pitch: 660 }], :strings) == [0, 702]
+  expect at_rest([pinned(0), Bead { pitch: 750 }], :strings) == [0, 702]
+  expect at_rest([pinned(0), Bead { pitch: 30 }], :strings) == [0, 0]
+}
+
+test "the same bead comes to rest elsewhere in another voice" {
+  expect at_rest([pinned(0), Bead { pitch: 660 }], :gong) == [0, 720]
+}
+
+test "a piano's major chord settles into a pure one" {
+  chord = [pinned(0), Bead { pitch: 400 }, Bead { pitch: 700 }]
+  expect at_rest(chord, :strings) == [0, 386, 702]
+}
+
+test "two loose beads both give way" {
+  expect at_rest([Bead { pitch: 0 }, Bead { pitch: 662 }], :strings) == [-20, 682]
+}
+
+test "pinned beads stay on a hill, and a bead by itself stays anywhere" {
+  expect at_rest([pinned(0), pinned(100)], :strings) == [0, 100]
+  expect at_rest([Bead { pitch: 100 }], :strings) == [100]
+}
+
+test "a bead that's pushed to the end of the line stops there" {
+  expect at_rest([pinned(-50), Bead { pitch: -190 }], :flute) == [-50, -200]
+}
+
+test "a seventh bead is refused, until one has been removed" {
+  var board = board_of([0, 1, 2, 3, 4, 5].map(n => pinned(n * 100)))
+  expect board.add(pinned(900)) is none
+  board.remove(2)
+  expect board.add(pinned(900)) == 2
+  expect pitches(board) == [0, 100, 900, 300, 400, 500]
+}
+
+test "the total counts each pair of beads once" (board: Board) {
+  curve = Curve.of(Voice.of(:flute))
+  present = board.slots.filter_map(bead => bead)
+  both_ways = present.sum(one => present.sum(other => curve.between(one.pitch, other.pitch)))
+  with_themselves = present.size * curve.between(0, 0)
+  expect board.roughness(curve) * 2 == both_ways - with_themselves
+}

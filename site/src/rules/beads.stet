@@ -7,7 +7,8 @@ pub const slot_count = 6
 // Each bead keeps one slot for as long as it's on the line, and gets its color from that.
 pub type Slot = Int where 0 <= it < slot_count
 
-pub type Hold = loose | held | pinned
+// A held bead is being pulled toward the pitch that the hand is over.
+pub type Hold = loose | held(hand: Pitch) | pinned
 pub data Bead { pitch: Pitch, hold: Hold = :loose }
 pub type Slots = [Bead?; 6]
 

@@ -3,12 +3,18 @@ import ./beads { Bead, Hold, Slot, Slots, changes_only, slot_count }
 import ./pitch { Pitch }
 import ./roughness { Curve }
 
+// The farthest that a slope can keep a held bead from the hand, in cents.
+pub const longest_tether = 80
+
+// The climb, in roughness for each cent, that keeps a held bead half that far away.
+const firm_climb = 30_000
+
 // The slots are private to write, so the claims in this file cover every change to a bead.
 pub type Board { pub readonly slots: Slots = [none; 6] }
 
 pub fn Board.new() -> Board { Board {} }
 
-pub fn Board.has(self, slot: Slot, hold: Hold) -> Bool { @slots[slot]?.hold == hold }
+pub fn Board.is_pinned(self, slot: Slot) -> Bool { @slots[slot]?.hold == Hold.pinned }
 
 // Every bead that was pinned is still there, pinned at the same pitch.
 spec fn keeps_pins(before: Slots, after: Slots) -> Bool {
@@ -48,6 +54,52 @@ pub fn Board.toggle_pin(edit self, slot: Slot) {
   if edit @slots[slot] is some(bead) {
     bead.hold = if bead.hold == :pinned { :loose } else { :pinned }
   }
+}
+
+// Takes hold of a bead, or moves the hand that holds it. A pinned bead can't be held.
+pub fn Board.pull(edit self, slot: Slot, hand: Pitch) {
+  claim keeps_pins(old @slots, @slots)
+
+  if edit @slots[slot] is some(bead) and bead.hold != :pinned { bead.hold = :held(hand) }
+}
+
+pub fn Board.release(edit self, slot: Slot) {
+  claim keeps_pins(old @slots, @slots)
+
+  if edit @slots[slot] is some(bead) and bead.hold is :held(_) { bead.hold = :loose }
+}
+
+// Puts a bead straight down at another pitch, unless it's pinned.
+pub fn Board.place(edit self, slot: Slot, at: Pitch) {
+  claim keeps_pins(old @slots, @slots)
+
+  if edit @slots[slot] is some(bead) and bead.hold != :pinned { bead.pitch = at }
+}
+
+// Draws a held bead toward its hand, as if by a rubber band. It slides freely downhill, but the
+// steeper a climb is, the farther the hand has to get ahead. That's the resistance that one feels.
+pub fn Board.follow_hand(edit self, curve: Curve, slot: Slot) {
+  claim keeps_pins(old @slots, @slots) and changes_only(slot, old @slots, @slots)
+  claim if old @slots[slot] is some(Bead { pitch: from, hold: :held(hand) }) {
+    @slots[slot] is some(bead)
+      and min(from, hand) <= bead.pitch <= max(from, hand)
+      and (hand - bead.pitch).abs() <= longest_tether
+  }
+
+  some(Bead { pitch: from, hold: :held(hand) }) = @slots[slot] else return
+  var at = from
+  while at != hand {
+    next = if hand > at { at + 1 } else { at - 1 }
+    climb = @felt_at(curve, next, slot) - @felt_at(curve, at, slot)
+    if (hand - at).abs() <= tether_for(climb) { break }
+    at = next
+  }
+
+  @place(slot, at)
+}
+
+fn tether_for(climb: Int) -> Int {
+  if climb <= 0 { 0 } else { longest_tether * climb / (climb + firm_climb) }
 }
 
 // The roughness of every pair of beads, added up.

@@ -60,3 +60,49 @@ test "the total counts each pair of beads once" (board: Board) {
   with_themselves = present.size * curve.between(0, 0)
   expect board.roughness(curve) * 2 == both_ways - with_themselves
 }
+
+// Holds the bead in slot 1, and moves the hand through these pitches.
+fn drag(edit board: Board, curve: Curve, path: [Pitch]) {
+  for hand in path {
+    board.pull(1, hand)
+    board.follow_hand(curve, 1)
+    while board.settle(curve) {}
+  }
+}
+
+test "a held bead clings to its valley until the hand is far enough away" {
+  curve = Curve.of(Voice.of(:strings))
+  var board = board_of([pinned(0), Bead { pitch: 702 }])
+  drag(edit board, curve, [680])
+  expect pitches(board) == [0, 702]
+  drag(edit board, curve, [640])
+  expect 640 < pitches(board)[1] < 702
+}
+
+test "a held bead slides downhill all the way to the hand, and waits there until it's released" {
+  curve = Curve.of(Voice.of(:strings))
+  var board = board_of([pinned(0), Bead { pitch: 660 }])
+  drag(edit board, curve, [690])
+  expect pitches(board) == [0, 690]
+  board.release(1)
+  while board.settle(curve) {}
+  expect pitches(board) == [0, 702]
+}
+
+test "a held bead pushes a loose one ahead of it, a fifth away" {
+  var board = board_of([Bead { pitch: 0 }, Bead { pitch: 702 }])
+  drag(edit board, Curve.of(Voice.of(:strings)), List.filled_by(20, step => 700 - step * 10))
+  expect pitches(board)[0] < -100
+  expect pitches(board)[1] - pitches(board)[0] == 702
+}
+
+test "a bead that's pinned while it's held stays put, whatever the hand does next" {
+  curve = Curve.of(Voice.of(:strings))
+  var board = board_of([pinned(0), Bead { pitch: 660 }])
+  drag(edit board, curve, [670])
+  board.toggle_pin(1)
+  drag(edit board, curve, [1000])
+  board.place(1, 1200)
+  board.release(1)
+  expect board.slots[1] == pinned(670)
+}

@@ -1,0 +1,91 @@
+// The roughness that one tone would meet at each pitch on the line, and the valleys in it.
+import ./beads { Slot }
+import ./board { Board }
+import ./pitch { Pitch }
+import ./roughness { Curve }
+
+pub type Landscape {
+  heights: List<Int>,
+
+  // Intervals are named from here. It's the lowest of the beads that shape the landscape.
+  pub readonly root: Pitch,
+}
+  claim @heights.size == pitch.span + 1
+
+// What the listener feels from the other beads. With no listener, it's what a new bead would feel.
+pub fn Landscape.of(board: Board, curve: Curve, listener: Slot?) -> Landscape {
+  claim every at: Pitch { result.height(at) == board.felt_at(curve, at, listener) }
+
+  Landscape {
+    heights: List.filled_by(
+      pitch.span + 1,
+      step => board.felt_at(curve, pitch.lowest + step, listener),
+    ),
+    root: root_of(board, listener),
+  }
+}
+
+fn root_of(board: Board, listener: Slot?) -> Pitch {
+  var shaping = List<Pitch>()
+  for slot, found in board.slots {
+    if found is some(bead) and slot != listener { shaping.push(bead.pitch) }
+  }
+
+  shaping.min() else 0
+}
+
+pub fn Landscape.height(self, at: Pitch) -> Int { @heights[at - pitch.lowest] }
+
+// Each height as a share of the way from the lowest to the highest, for drawing.
+pub fn Landscape.relief(self) -> List<F64> {
+  (low, high) = (@heights.min() else 0, @heights.max() else 0)
+  @heights.map(height => F64(height - low) / F64(max(high - low, 1)))
+}
+
+// The ground falls to a valley, and rises after it. If its floor is flat, only the first pitch of
+// that counts. A slope that runs off the end of the line isn't a valley.
+pub spec fn Landscape.has_valley_at(self, at: Pitch) -> Bool {
+  at > pitch.lowest and @height(at - 1) > @height(at) and any rise in at + 1..pitch.highest + 1 {
+    @height(rise) > @height(at) and every flat in at..rise { @height(flat) == @height(at) }
+  }
+}
+
+fn Landscape.is_valley(self, at: Pitch) -> Bool {
+  claim result == @has_valley_at(at)
+
+  if at == pitch.lowest or @height(at - 1) <= @height(at) { return false }
+  for next in at + 1..=pitch.highest {
+    if @height(next) != @height(at) { return @height(next) > @height(at) }
+  }
+
+  false
+}
+
+// Every valley, from left to right.
+pub fn Landscape.valleys(self) -> List<Pitch> {
+  claim every at: Pitch { result.has(at) == @has_valley_at(at) }
+
+  var found = List<Pitch>()
+  for at in pitch.lowest..=pitch.highest {
+    invariant every seen: Pitch { found.has(seen) == (seen < at and @has_valley_at(seen)) }
+
+    if @is_valley(at) { found.push(at) }
+  }
+
+  found
+}
+
+// How far water would rise in a valley before it spilled over into a lower one, or off the line.
+pub fn Landscape.depth(self, valley: Pitch) -> Int {
+  min(@rim(valley, -1), @rim(valley, 1)) - @height(valley)
+}
+
+fn Landscape.rim(self, valley: Pitch, direction: Int) -> Int {
+  var at = valley, rim = @height(valley)
+  while Pitch.of(at + direction) is some(next) and @height(next) >= @height(valley) {
+    rim = max(rim, @height(next))
+    at = next
+  }
+
+  rim
+}

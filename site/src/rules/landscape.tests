@@ -1,0 +1,43 @@
+import ./beads { Bead }
+import ./voice { Voice }
+
+// A landscape that starts with these heights, at the left end of the line, and then stays level.
+pub fn landscape_from(start: [Int]) -> Landscape {
+  heights = List.filled_by(pitch.span + 1, step => start[min(step, start.size - 1)])
+  Landscape { heights, root: 0 }
+}
+
+fn valley_steps(start: [Int]) -> List<Int> {
+  landscape_from(start).valleys().map(at => at - pitch.lowest)
+}
+
+test "a valley has higher ground on both sides" {
+  expect valley_steps([5, 3, 4, 9, 1, 2]) == [1, 4]
+  expect valley_steps([1, 2, 3, 2, 1]).is_empty()
+  expect valley_steps([7]).is_empty()
+}
+
+test "a flat floor is one valley, and a ledge is none" {
+  expect valley_steps([5, 3, 3, 3, 4]) == [1]
+  expect valley_steps([5, 3, 3, 1, 4]) == [3]
+}
+
+test "a valley is as deep as its lower rim" {
+  landscape = landscape_from([9, 3, 5, 4, 8, 1, 20])
+  expect landscape.valleys().map(at => landscape.depth(at)) == [5, 1, 8]
+}
+
+test "the relief runs from 0 to 1, and level ground is all 0" {
+  expect landscape_from([30, 10, 15, 50]).relief()[..4] == [0.5, 0.0, 0.125, 1.0]
+  expect landscape_from([7]).relief().all(height => height == 0.0)
+}
+
+test "a bead digs no valley in its own landscape, and isn't its root" {
+  var board = Board()
+  _ = board.add(Bead { pitch: 100 })
+  _ = board.add(Bead { pitch: -90 })
+  curve = Curve.of(Voice.of(:strings))
+  (own, newcomers) = (Landscape.of(board, curve, 1), Landscape.of(board, curve, none))
+  expect own.root == 100 and own.valleys().has(802) and not own.valleys().has(-90)
+  expect newcomers.root == -90 and newcomers.valleys().has(-90)
+}

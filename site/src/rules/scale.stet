@@ -1,0 +1,67 @@
+// A scale is a record of a landscape's valleys, with one for each key that it uses.
+import ./landscape { Landscape }
+import ./pitch { Pitch }
+import ./voice { Voice }
+
+pub const key_count = 12
+
+// Two valleys that are closer than this, in cents, would sound like one note on two keys.
+pub const least_step = 25
+
+// Key n plays `pitches[n]`. Nothing can change a Scale once it's made.
+pub type Scale {
+  pub readonly pitches: List<Pitch>,
+  pub readonly root: Pitch,
+  pub readonly voice: Voice,
+}
+  claim 1 <= @pitches.size <= key_count
+  claim every key in 1..@pitches.size { @pitches[key] - @pitches[key - 1] >= least_step }
+
+// Returns none if there's no valley to capture.
+pub fn Scale.capture(landscape: Landscape, voice: Voice) -> Scale? {
+  claim (result is none) == not any at: Pitch { landscape.has_valley_at(at) }
+  claim if result is some(scale) {
+    every at in scale.pitches { landscape.has_valley_at(at) }
+  }
+
+  pitches = playable_valleys(landscape)
+  if pitches.is_empty() { return none }
+  Scale { pitches, root: landscape.root, voice }
+}
+
+// The valleys that a capture would take, in rising order. The deepest get the first claim on a key.
+pub fn playable_valleys(landscape: Landscape) -> List<Pitch> {
+  claim result.size <= key_count
+  claim is_spaced(result)
+  claim every at in result { landscape.has_valley_at(at) }
+
+  // A valley is left out only if the keys have run out, or if another that's close by has one.
+  claim every at: Pitch {
+    if landscape.has_valley_at(at) { is_covered(result, at) }
+  }
+
+  deepest_first = landscape.valleys().sorted_by(at => -landscape.depth(at))
+  var chosen = List<Pitch>()
+  for index, valley in deepest_first {
+    invariant is_spaced(chosen)
+    invariant every at in deepest_first[..index] { is_covered(chosen, at) }
+
+    if has_room(chosen, valley) {
+      chosen.insert(chosen.find_where(at => at > valley) else chosen.size, valley)
+    }
+  }
+
+  chosen
+}
+
+spec fn is_spaced(pitches: [Pitch]) -> Bool {
+  every key in 1..pitches.size { pitches[key] - pitches[key - 1] >= least_step }
+}
+
+spec fn is_covered(chosen: [Pitch], valley: Pitch) -> Bool {
+  chosen.size == key_count or any at in chosen { at - least_step < valley < at + least_step }
+}
+
+fn has_room(chosen: [Pitch], valley: Pitch) -> Bool {
+  chosen.size < key_count and chosen.all(at => (at - valley).abs() >= least_step)
+}

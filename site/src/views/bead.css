@@ -1,0 +1,29 @@
+/* The bead is larger than its glass, so that a finger can catch it. */
+.bead {
+  position: absolute;
+  z-index: 2;
+  display: grid;
+  place-items: center;
+  width: 46px;
+  height: 46px;
+  translate: -50% -50%;
+  border-radius: 50%;
+  cursor: grab;
+}
+
+.bead.pinned {
+  z-index: 1;
+  cursor: not-allowed;
+}
+
+.glass {
+  display: grid;
+  place-items: center;
+  width: 28px;
+  height: 28px;
+  border-radius: 50%;
+  background: radial-gradient(circle at 35% 30%, #fff, var(--bead) 45%, color-mix(in oklab, var(--bead), #000 35%));
+  box-shadow: 0 0 22px 2px color-mix(in srgb, var(--bead) 55%, transparent);
+  color: var(--night);
+  pointer-events: none;
+}

@@ -1,0 +1,11 @@
+.frame {
+  display: grid;
+  grid-template-rows: 1fr auto;
+  padding: 0;
+  background: linear-gradient(#0f1124, #1a1735 60%, var(--panel));
+}
+
+.stage {
+  position: relative;
+  min-height: 340px;
+}

@@ -1,0 +1,56 @@
+svg, ol {
+  position: absolute;
+  inset: 0;
+  width: 100%;
+  height: 100%;
+  margin: 0;
+  padding: 0;
+  list-style: none;
+  pointer-events: none;
+}
+
+line, path { vector-effect: non-scaling-stroke }
+
+.semitone { stroke: rgb(255 255 255 / 0.035) }
+.earth { opacity: 0.3 }
+.stratum { fill: none; opacity: 0.4 }
+
+.ridge {
+  fill: none;
+  stroke: var(--bead, var(--smooth));
+  stroke-width: 2;
+  stroke-linejoin: round;
+  transition: stroke 0.3s;
+}
+
+/* A plumb line hangs from each valley to its label. The labels take turns on two rows. */
+.valley {
+  position: absolute;
+  bottom: 26px;
+  border-left: 1px dotted rgb(255 255 255 / 0.4);
+}
+
+.valley:nth-child(even) { bottom: 44px }
+
+.valley span {
+  position: absolute;
+  top: 100%;
+  translate: -50% 0;
+  font-size: 0.8rem;
+  font-variant-numeric: tabular-nums;
+  white-space: nowrap;
+}
+
+.ruler {
+  position: relative;
+  height: 24px;
+  border-top: 1px solid var(--edge);
+  color: var(--dim);
+  font-size: 0.72rem;
+}
+
+.ruler span {
+  position: absolute;
+  top: 3px;
+  translate: -50% 0;
+}

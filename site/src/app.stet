@@ -1,4 +1,5 @@
 import site
+import widgets/toasts
 import ./views/stage { Stage }
 
 const config = site.Config { base: "./" }
@@ -12,5 +13,6 @@ view Page() {
     <main>
       <Stage/>
     </main>
+    <toasts.ToastList/>
   </div>
 }

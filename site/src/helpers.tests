@@ -12,3 +12,23 @@ pub fn pitch_of(tab: BrowserTab, name: Str) -> Int {
 }
 
 pub fn valleys(tab: BrowserTab) -> Text { tab.texts(css(".valley")).join(" ") }
+
+// How many pixels from the stage's left edge a pitch is.
+pub fn x_at(tab: BrowserTab, pitch: Int) -> F64 {
+  tab.bounding_box(css(".stage")).width * F64(pitch + 200) / 1800.0
+}
+
+// Moves the pointer to a pitch, up in the sky where there are no beads.
+pub fn point_at(tab: BrowserTab, pitch: Int) { tab.point_at(css(".stage"), x_at(tab, pitch), 70.0) }
+
+pub fn grab(tab: BrowserTab, name: Str) {
+  tab.hover("{name} bead")
+  tab.pointer_down()
+}
+
+pub fn drop_at(tab: BrowserTab, pitch: Int) {
+  point_at(tab, pitch)
+  tab.pointer_down()
+  tab.pointer_up()
+  wait(2s)
+}

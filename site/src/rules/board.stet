@@ -126,8 +126,8 @@ spec fn has_rolled(before: Bead?, after: Bead?) -> Bool {
   from == to or (from.hold == :loose and to.hold == :loose and (to.pitch - from.pitch).abs() == 1)
 }
 
-// One settling step, in which each loose bead in turn rolls a cent downhill if it can. Returns
-// whether any of them did.
+// One settling step, in which each loose bead in turn rolls a cent downhill if it can. If none can
+// by itself, some may slide together. Returns whether anything moved.
 pub fn Board.settle(edit self, curve: Curve) -> Bool {
   claim keeps_pins(old @slots, @slots)
   claim every slot: Slot { has_rolled(old @slots[slot], @slots[slot]) }
@@ -149,7 +149,46 @@ pub fn Board.settle(edit self, curve: Curve) -> Bool {
     if @roll(curve, slot) { has_moved = true }
   }
 
-  has_moved
+  has_moved or @slide_together(curve)
+}
+
+pub fn Board.can_settle(self, curve: Curve) -> Bool {
+  var trial = copy self
+  trial.settle(curve)
+}
+
+// Beads that are locked in each other's valleys can't move one at a time, even on a slope. So this
+// tries each group of them, with one bit of `group` for each slot.
+fn Board.slide_together(edit self, curve: Curve) -> Bool {
+  claim every slot: Slot { has_rolled(old @slots[slot], @slots[slot]) }
+  claim if result { @roughness(curve) < old @roughness(curve) } else { identical(self, old self) }
+
+  roughness = @roughness(curve)
+  for group in 1..1 << slot_count {
+    for direction in [-1, 1] {
+      slid = @shifted(group, direction)
+      if slid.roughness(curve) < roughness {
+        @slots = slid.slots
+        return true
+      }
+    }
+  }
+
+  false
+}
+
+fn Board.shifted(self, group: Int, direction: Int) -> Board {
+  require direction.abs() == 1
+  claim every slot: Slot { has_rolled(@slots[slot], result.slots[slot]) }
+
+  var slots = @slots
+  for slot in 0..slot_count {
+    if (group >> slot) & 1 == 1 and @slots[slot] is some(Bead { pitch: at, hold: :loose }) {
+      slots[slot] = Bead { pitch: (at + direction).clamp(pitch.lowest, pitch.highest) }
+    }
+  }
+
+  Board { slots }
 }
 
 fn Board.roll(edit self, curve: Curve, slot: Slot) -> Bool {

@@ -36,6 +36,11 @@ test "two loose beads both give way" {
   expect at_rest([Bead { pitch: 0 }, Bead { pitch: 662 }], :strings) == [-20, 682]
 }
 
+test "two beads that are locked a fourth apart slide down a slope together" {
+  locked = [pinned(0), Bead { pitch: 660 }, Bead { pitch: 1158 }]
+  expect at_rest(locked, :strings) == [0, 702, 1200]
+}
+
 test "pinned beads stay on a hill, and a bead by itself stays anywhere" {
   expect at_rest([pinned(0), pinned(100)], :strings) == [0, 100]
   expect at_rest([Bead { pitch: 100 }], :strings) == [100]

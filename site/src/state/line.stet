@@ -2,6 +2,7 @@
 import ../rules/beads { Bead, Slot }
 import ../rules/board { Board }
 import ../rules/landscape { Landscape }
+import ../rules/pitch { Pitch }
 import ./frames
 import ./timbre
 
@@ -11,8 +12,17 @@ const starting_speed = 30.0
 const acceleration = 500.0
 const top_speed = 900.0
 
+// An arrow key moves a bead this far if there's no valley in that direction.
+const plain_hop = 100
+
+// A mouse or a finger that's on a bead. `height` is how far down the stage it is, from 0 to 1.
+pub data Grip { slot: Slot, height: F64? = none }
+
 pub var board = opening_board()
 var last_touched: Slot? = 1
+
+// By the pointer's id, since each finger can hold a bead.
+pub var grips = Map<Int, Grip>()
 
 // The landscape is the one that this bead feels. A pinned bead feels nothing, so while there's no
 // listener it's the one that a new bead would feel.
@@ -24,7 +34,8 @@ pub live listener = if @last_touched is some(slot) and not @board.is_pinned(slot
 
 pub live landscape = Landscape.of(@board, timbre.curve, @listener)
 
-pub live is_rolling = can_settle(@board)
+pub live is_rolling = @board.can_settle(timbre.curve)
+pub live is_full = @board.slots.all(bead => bead is not none)
 
 // The second bead starts on a hill, so the first thing that anyone sees is it rolling to a fifth.
 fn opening_board() -> Board {
@@ -34,10 +45,75 @@ fn opening_board() -> Board {
   opening
 }
 
-fn can_settle(take trial: Board) -> Bool { trial.settle(timbre.curve) }
+// Returns none if the line is full.
+pub fn drop(at: Pitch) -> Slot? {
+  slot = try @board.add(Bead { pitch: at })
+  @last_touched = slot
+  slot
+}
+
+pub fn touch(slot: Slot) {
+  if not @board.is_pinned(slot) { @last_touched = slot }
+}
+
+pub fn remove(slot: Slot) {
+  let_go_of(slot)
+  @board.remove(slot)
+  if @last_touched == slot { @last_touched = none }
+}
+
+pub fn toggle_pin(slot: Slot) {
+  let_go_of(slot)
+  @board.toggle_pin(slot)
+  touch(slot)
+}
+
+// Moves a bead to the next valley above it, or below it if the direction is -1.
+pub fn hop(slot: Slot, direction: Int) {
+  from = @board.slots[slot]?.pitch else return
+  valleys = Landscape.of(@board, timbre.curve, slot).valleys()
+  nearest = valleys.filter(at => (at - from) * direction > 0).min_by(at => (at - from).abs())
+  @board.place(slot, nearest else (from + plain_hop * direction).clamp(pitch.lowest, pitch.highest))
+  touch(slot)
+}
+
+// A second pointer on the same bead takes it over.
+pub fn grab(pointer: Int, slot: Slot) {
+  at = @board.slots[slot]?.pitch else return
+  let_go(pointer)
+  let_go_of(slot)
+  @grips[pointer] = Grip { slot }
+  @board.pull(slot, at)
+  touch(slot)
+}
+
+pub fn pull(pointer: Int, hand: Pitch, height: F64) {
+  slot = @grips.get(pointer)?.slot else return
+  @grips[pointer] = Grip { slot, height }
+  @board.pull(slot, hand)
+  @board.follow_hand(timbre.curve, slot)
+}
+
+pub fn let_go(pointer: Int) {
+  if @grips.swap_remove(pointer) is some(grip) { @board.release(grip.slot) }
+}
+
+fn let_go_of(slot: Slot) {
+  @grips.retain((_, grip) => grip.slot != slot)
+  @board.release(slot)
+}
+
+// A button that's released over another window may never be reported.
+task let_go_on_leaving {
+  loop {
+    await Window.wait_for(["blur"])
+    for pointer in @grips.keys() { let_go(pointer) }
+  }
+}
 
 task roll {
-  run while @is_rolling
+  run while @is_rolling or not @grips.is_empty()
+  restart on @grips.size
 
   var stopwatch = await frames.Stopwatch.start()
   var speed = starting_speed, steps_due = 0.0
@@ -49,5 +125,8 @@ task roll {
       _ = @board.settle(timbre.curve)
       steps_due -= 1.0
     }
+
+    // The slope under a held bead changes as the others roll.
+    for _, grip in @grips { @board.follow_hand(timbre.curve, grip.slot) }
   }
 }

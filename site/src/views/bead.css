@@ -27,3 +27,21 @@
   color: var(--night);
   pointer-events: none;
 }
+
+.bead.listener { z-index: 3 }
+.bead.listener .glass { outline: 1.5px solid var(--bead); outline-offset: 4px }
+.bead.held { cursor: grabbing }
+.bead.held .glass { scale: 1.15 }
+
+.tether {
+  position: absolute;
+  inset: 0;
+  width: 100%;
+  height: 100%;
+  overflow: visible;
+  fill: var(--bead);
+  stroke: var(--bead);
+  stroke-width: 2;
+  opacity: 0.7;
+  pointer-events: none;
+}

@@ -1,13 +1,40 @@
 // One bead, threaded on the ridge.
 import icons { Icon }
+import widgets/toasts
 import ../rules/beads { Bead, Slot }
 import ../rules/pitch
 import ../state/ground
+import ../state/line
 import ./geometry { across, down, on_ground }
 
 const names: List<Text> = ["Pearl", "Amber", "Sky", "Rose", "Lime", "Violet"]
 
 pub fn name_of(slot: Slot) -> Text { names[slot] }
+
+pub fn say_pinned(slot: Slot) {
+  toasts.show("{name_of(slot)} is pinned. Unpin it to move it.")
+}
+
+fn press(slot: Slot, event: KeyEvent) {
+  if event.ctrl or event.meta or event.alt { return }
+  match event.key {
+    "ArrowLeft" | "ArrowDown" => hop(slot, -1, event)
+    "ArrowRight" | "ArrowUp" => hop(slot, 1, event)
+    "Enter" | " " => if not event.repeat { line.toggle_pin(slot) }
+    "Delete" | "Backspace" => line.remove(slot)
+    else => return
+  }
+
+  event.prevent_default()
+}
+
+fn hop(slot: Slot, direction: Int, event: KeyEvent) {
+  if not line.board.is_pinned(slot) {
+    line.hop(slot, direction)
+  } else if not event.repeat {
+    say_pinned(slot)
+  }
+}
 
 pub view OnRidge(slot: Slot, bead: Bead) {
   live point = on_ground(ground.relief, bead.pitch)
@@ -15,6 +42,9 @@ pub view OnRidge(slot: Slot, bead: Bead) {
   <div
     class="bead slot-{slot}"
     class.pinned={bead.hold == :pinned}
+    class.held={bead.hold is :held(_)}
+    class.listener={line.listener == slot}
+    id="bead-{slot}"
     role="slider"
     tabindex="0"
     aria-label="{name_of(slot)} bead"
@@ -25,9 +55,27 @@ pub view OnRidge(slot: Slot, bead: Bead) {
     aria-readonly={bead.hold == :pinned}
     style.left="{across(@point.x)}%"
     style.top="{down(@point.y)}%"
+    on.pointerdown={if event.button == 0 { line.grab(event.id, slot) }}
+    on.pointermove={}
+    on.dblclick={line.toggle_pin(slot)}
+    on.focus={line.touch(slot)}
+    on.keydown={press(slot, event)}
   >
     <span class="glass">
       if bead.hold == :pinned { <Icon name={icons.pin}/> }
     </span>
   </div>
+}
+
+// The rubber band between a held bead and its hand.
+pub view Tether(grip: line.Grip) {
+  some(Bead { pitch: at, hold: :held(hand) }) = line.board.slots[grip.slot] else return
+  height = grip.height else return
+  point = on_ground(ground.relief, at)
+
+  <svg class="tether slot-{grip.slot}" aria-hidden="true">
+    (x, y) = (across(geometry.x_of(hand)), height * 100.0)
+    <line x1="{across(point.x)}%" y1="{down(point.y)}%" x2="{x}%" y2="{y}%"/>
+    <circle cx="{x}%" cy="{y}%" r="5"/>
+  </svg>
 }

@@ -13,6 +13,11 @@ pub data Point { x: Int, y: Int }
 
 pub fn x_of(at: Pitch) -> Int { at - pitch.lowest }
 
+// The pitch under a pointer, or the nearer end of the line if the pointer has left the stage.
+pub fn pitch_under(event: PointerEvent) -> Pitch {
+  pitch.lowest + (event.x / event.width * F64(width)).round().to_int_clamped(0, width)
+}
+
 pub fn on_ground(relief: [F64], at: Pitch) -> Point {
   rise = relief[x_of(at)] * F64(sea_level - summit)
   Point { x: x_of(at), y: sea_level - rise.round().to_int_clamped(0, sea_level) }

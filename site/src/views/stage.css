@@ -8,4 +8,9 @@
 .stage {
   position: relative;
   min-height: 340px;
+  outline: none;
+  cursor: copy;
+  touch-action: none;
+  user-select: none;
+  -webkit-user-select: none;
 }

@@ -1,13 +1,51 @@
 // The pitch line, with its landscape and its beads.
+import widgets/toasts
+import ../rules/beads
 import ../state/line
 import ./bead
+import ./geometry
 import ./terrain
+
+// Someone who pulls this many cents away from a pinned bead is trying to move it.
+const clear_pull = 60
+
+fn drop_under(event: PointerEvent) {
+  if event.button != 0 or not event.target_is_self { return }
+  if line.drop(geometry.pitch_under(event)) is some(slot) {
+    line.grab(event.id, slot)
+
+    // This keeps the press from moving the focus off the new bead.
+    event.prevent_default()
+    Window.focus("bead-{slot}")
+  } else {
+    toasts.show("The line holds {beads.slot_count} beads. Remove one to drop another.")
+  }
+}
+
+fn drag(event: PointerEvent) {
+  slot = line.grips.get(event.id)?.slot else return
+  hand = geometry.pitch_under(event)
+  line.pull(event.id, hand, (event.y / event.height).clamp(0.0, 1.0))
+  held = line.board.slots[slot] else return
+  if held.hold == :pinned and (hand - held.pitch).abs() > clear_pull {
+    line.let_go(event.id)
+    bead.say_pinned(slot)
+  }
+}
 
 pub view Stage() {
   <section class="panel frame" aria-label="Pitch line">
-    <div class="stage slot-{line.listener else -1}">
+    <div
+      class="stage slot-{line.listener else -1}"
+      tabindex="-1"
+      on.pointerdown={drop_under(event)}
+      on.pointermove={drag(event)}
+      on.pointerup={line.let_go(event.id)}
+      on.pointercancel={line.let_go(event.id)}
+    >
       <terrain.Hills/>
       <terrain.Valleys/>
+      for pointer, grip in line.grips key pointer { <bead.Tether grip={grip}/> }
       for slot, found in line.board.slots key slot {
         if found is some(each) { <bead.OnRidge slot={slot} bead={each}/> }
       }

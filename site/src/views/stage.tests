@@ -1,0 +1,118 @@
+import test_tabs { css, wait }
+import ../helpers { drop_at, grab, open_at_rest, pitch_of, point_at, valleys, x_at }
+
+with test_tabs
+
+test "a dragged bead waits on the hill while it's held, and rolls when it's released" {
+  tab = open_at_rest()
+  grab(tab, "Amber")
+  point_at(tab, 1150)
+  wait(1s)
+  expect 1140 <= pitch_of(tab, "Amber") <= 1152
+  expect tab.count(css(".tether")) == 1
+  tab.pointer_up()
+  wait(1s)
+  expect pitch_of(tab, "Amber") == 1200
+  expect tab.count(css(".tether")) == 0
+}
+
+test "a bead resists a small pull out of its valley" {
+  tab = open_at_rest()
+  grab(tab, "Amber")
+  point_at(tab, 680)
+  wait(1s)
+  expect pitch_of(tab, "Amber") == 702
+}
+
+test "a bead that's dragged off the stage stays on the line" {
+  tab = open_at_rest()
+  grab(tab, "Amber")
+  point_at(tab, 1615)
+  tab.pointer_up()
+  wait(1s)
+  expect pitch_of(tab, "Amber") == 1586
+}
+
+test "a click drops a bead, which settles against all the others" {
+  tab = open_at_rest()
+  drop_at(tab, 400)
+  expect ["Pearl", "Amber", "Sky"].map(name => pitch_of(tab, name)) == [0, 702, 386]
+  expect tab.is_focused("Sky bead")
+}
+
+test "a seventh bead is refused with a reason" {
+  tab = open_at_rest()
+  for at in [390, 1200, 970, 1580, 200] { drop_at(tab, at) }
+  expect tab.count(css(".bead")) == 6
+  expect tab.is_visible("The line holds 6 beads. Remove one to drop another.")
+}
+
+test "a pinned bead can't be dragged or nudged, and says so" {
+  tab = open_at_rest()
+  grab(tab, "Pearl")
+  point_at(tab, 300)
+  point_at(tab, 400)
+  tab.pointer_up()
+  expect tab.count(css(".toast", showing: "Pearl is pinned. Unpin it to move it.")) == 1
+  tab.press_in("Pearl bead", "right")
+  wait(1s)
+  expect pitch_of(tab, "Pearl") == 0
+}
+
+test "a bead that's pinned in the middle of a drag stays on its hill" {
+  tab = open_at_rest()
+  grab(tab, "Amber")
+  point_at(tab, 1150)
+  on_hill = pitch_of(tab, "Amber")
+  tab.press("space")
+  point_at(tab, 300)
+  tab.pointer_up()
+  wait(1s)
+  expect pitch_of(tab, "Amber") == on_hill
+  tab.double_click("Amber bead")
+  wait(1s)
+  expect pitch_of(tab, "Amber") == 1200
+}
+
+test "a bead that's removed in the middle of a drag takes its grip with it" {
+  tab = open_at_rest()
+  grab(tab, "Amber")
+  tab.press("delete")
+  point_at(tab, 300)
+  expect tab.count(css(".bead")) == 1 and tab.count(css(".tether")) == 0
+}
+
+test "two fingers hold two beads, and an interrupted touch lets both go" {
+  tab = open_at_rest()
+  tab.press_in("Amber bead", "delete")
+  tab.finger_down(css(".stage"), x_at(tab, 660), 70.0, finger: 1)
+  tab.finger_down(css(".stage"), x_at(tab, 1000), 70.0, finger: 2)
+  tab.finger_move(css(".stage"), x_at(tab, 1170), 70.0, finger: 2)
+  wait(1s)
+  expect tab.count(css(".bead.held")) == 2
+  expect pitch_of(tab, "Amber") < 670 and 1100 < pitch_of(tab, "Sky") < 1180
+  tab.cancel_touch()
+  wait(2s)
+  expect (pitch_of(tab, "Amber"), pitch_of(tab, "Sky")) == (702, 1200)
+}
+
+test "the arrow keys hop from valley to valley" {
+  tab = open_at_rest()
+  var visited = List<Int>()
+  for key in ["right", "right", "left", "left", "left"] {
+    tab.press_in("Amber bead", key)
+    wait(1s)
+    visited.push(pitch_of(tab, "Amber"))
+  }
+
+  expect visited == [884, 969, 884, 702, 583]
+}
+
+test "a bead joins the landscape once it's pinned" {
+  tab = open_at_rest()
+  expect not valleys(tab).contains("9:4")
+  tab.press_in("Amber bead", "enter")
+
+  // This is a fifth above Amber.
+  expect valleys(tab).contains("9:4")
+}

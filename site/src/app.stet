@@ -1,5 +1,6 @@
 import site
 import widgets/toasts
+import widgets/tooltips
 import ./views/stage { Stage }
 
 const config = site.Config { base: "./" }
@@ -14,5 +15,6 @@ view Page() {
       <Stage/>
     </main>
     <toasts.ToastList/>
+    <tooltips.Tooltips/>
   </div>
 }

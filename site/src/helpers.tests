@@ -3,6 +3,9 @@ import test_tabs { BrowserTab, css, open_tab, wait }
 // Opens the page, and waits for the opening bead to roll into its valley.
 pub fn open_at_rest() -> BrowserTab {
   tab = open_tab("/")
+
+  // Every frame has to be painted, so this keeps the tests quick.
+  tab.set_frame_rate(20)
   wait(2s)
   tab
 }

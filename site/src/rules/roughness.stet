@@ -18,6 +18,15 @@ pub fn Curve.of(voice: Voice) -> Curve {
 
 pub fn Curve.between(self, one: Pitch, other: Pitch) -> Int { @by_cents[(one - other).abs()] }
 
+pub fn Curve.roughest(self) -> Int { @by_cents.max() else 0 }
+
+// Whether the interval would be rougher if it were a cent wider, or a cent narrower.
+pub fn Curve.dips_between(self, one: Pitch, other: Pitch) -> Bool {
+  cents = (one - other).abs()
+  here = @by_cents[cents]
+  cents < pitch.span and @by_cents[(cents - 1).abs()] > here and @by_cents[cents + 1] > here
+}
+
 data Sine { hertz: F64, loudness: F64 }
 
 fn sine_of(partial: Partial) -> Sine {

@@ -2,7 +2,7 @@
 import icons { Icon }
 import widgets/toasts
 import ../rules/beads { Bead, Slot }
-import ../rules/pitch
+import ../rules/pitch { Pitch }
 import ../state/ground
 import ../state/line
 import ./geometry { across, down, on_ground }
@@ -10,6 +10,17 @@ import ./geometry { across, down, on_ground }
 const names: List<Text> = ["Pearl", "Amber", "Sky", "Rose", "Lime", "Violet"]
 
 pub fn name_of(slot: Slot) -> Text { names[slot] }
+
+// Drops a bead and gives it the focus, or else says why it can't.
+pub fn drop(at: Pitch) -> Slot? {
+  slot = line.drop(at) else {
+    toasts.show("The line holds {beads.slot_count} beads. Remove one to drop another.")
+    return none
+  }
+
+  Window.focus("bead-{slot}")
+  slot
+}
 
 pub fn say_pinned(slot: Slot) {
   toasts.show("{name_of(slot)} is pinned. Unpin it to move it.")

@@ -1,6 +1,7 @@
 .frame {
+  position: relative;
   display: grid;
-  grid-template-rows: 1fr auto;
+  grid-template-rows: 1fr auto auto;
   padding: 0;
   background: linear-gradient(#0f1124, #1a1735 60%, var(--panel));
 }
@@ -13,4 +14,14 @@
   touch-action: none;
   user-select: none;
   -webkit-user-select: none;
+}
+
+/* This lies over the sky, and lets presses through to it. */
+.caption {
+  position: absolute;
+  inset: 12px 16px auto;
+  display: flex;
+  justify-content: space-between;
+  gap: 24px;
+  pointer-events: none;
 }

@@ -1,25 +1,22 @@
 // The pitch line, with its landscape and its beads.
-import widgets/toasts
-import ../rules/beads
 import ../state/line
+import ./arcs { Arcs }
 import ./bead
 import ./geometry
+import ./meter { Meter }
 import ./terrain
+import ./tray { Tray }
 
 // Someone who pulls this many cents away from a pinned bead is trying to move it.
 const clear_pull = 60
 
 fn drop_under(event: PointerEvent) {
   if event.button != 0 or not event.target_is_self { return }
-  if line.drop(geometry.pitch_under(event)) is some(slot) {
-    line.grab(event.id, slot)
+  slot = bead.drop(geometry.pitch_under(event)) else return
+  line.grab(event.id, slot)
 
-    // This keeps the press from moving the focus off the new bead.
-    event.prevent_default()
-    Window.focus("bead-{slot}")
-  } else {
-    toasts.show("The line holds {beads.slot_count} beads. Remove one to drop another.")
-  }
+  // This keeps the press from moving the focus off the new bead.
+  event.prevent_default()
 }
 
 fn drag(event: PointerEvent) {
@@ -45,11 +42,14 @@ pub view Stage() {
     >
       <terrain.Hills/>
       <terrain.Valleys/>
+      <Arcs/>
       for pointer, grip in line.grips key pointer { <bead.Tether grip={grip}/> }
       for slot, found in line.board.slots key slot {
         if found is some(each) { <bead.OnRidge slot={slot} bead={each}/> }
       }
     </div>
+    <div class="caption"><Meter/></div>
     <terrain.Ruler/>
+    <Tray/>
   </section>
 }

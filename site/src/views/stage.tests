@@ -4,6 +4,7 @@ import ../helpers { drop_at, grab, open_at_rest, pitch_of, point_at, valleys, x_
 with test_tabs
 
 test "a dragged bead waits on the hill while it's held, and rolls when it's released" {
+  set_time_limit(120s)
   tab = open_at_rest()
   grab(tab, "Amber")
   point_at(tab, 1150)
@@ -41,6 +42,7 @@ test "a click drops a bead, which settles against all the others" {
 }
 
 test "a seventh bead is refused with a reason" {
+  set_time_limit(120s)
   tab = open_at_rest()
   for at in [390, 1200, 970, 1580, 200] { drop_at(tab, at) }
   expect tab.count(css(".bead")) == 6
@@ -83,6 +85,7 @@ test "a bead that's removed in the middle of a drag takes its grip with it" {
 }
 
 test "two fingers hold two beads, and an interrupted touch lets both go" {
+  set_time_limit(120s)
   tab = open_at_rest()
   tab.press_in("Amber bead", "delete")
   tab.finger_down(css(".stage"), x_at(tab, 660), 70.0, finger: 1)

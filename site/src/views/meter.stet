@@ -1,0 +1,13 @@
+// The total roughness of all the beads.
+import ../rules/roughness
+import ../state/line
+import ../state/timbre
+
+pub view Meter() {
+  live total = F64(line.board.roughness(timbre.curve)) / F64(roughness.unit)
+
+  <dl>
+    <dt>"Total roughness"</dt>
+    <dd class="total" class.rolling={line.is_rolling}>{@total.to_fixed(2)}</dd>
+  </dl>
+}

@@ -62,3 +62,27 @@ html, body, .page {
   border-radius: 14px;
   background: var(--panel);
 }
+
+.panel h2 {
+  margin: 0;
+  font-size: 1.15rem;
+  font-weight: 500;
+}
+
+/* The voice sits beside the landscape, so that both can be watched while one reshapes the other. */
+.desk {
+  display: grid;
+  grid-template-columns: minmax(0, 1fr) 340px;
+  grid-template-rows: 1fr auto;
+  gap: 12px;
+}
+
+@media (width < 960px) {
+  .page { padding-inline: 10px }
+
+  .desk {
+    grid-template-columns: minmax(0, 1fr);
+    grid-template-rows: none;
+    align-content: start;
+  }
+}

@@ -2,6 +2,7 @@ import site
 import widgets/toasts
 import widgets/tooltips
 import ./views/stage { Stage }
+import ./views/voice_panel { VoicePanel }
 
 const config = site.Config { base: "./" }
 
@@ -11,8 +12,9 @@ view Page() {
       <h1>"Notes Like Magnets"</h1>
       <p>"Hills are rough. Valleys are smooth. Tones roll."</p>
     </header>
-    <main>
+    <main class="desk">
       <Stage/>
+      <VoicePanel/>
     </main>
     <toasts.ToastList/>
     <tooltips.Tooltips/>

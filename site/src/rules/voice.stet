@@ -7,6 +7,9 @@ pub const widest_bend = 150
 pub const least_stretch = 1080
 pub const most_stretch = 1320
 
+// The level at which an overtone comes back, if it has never had one or was turned right down.
+const restored_level = 40
+
 pub type Level = Int where 0 <= it <= full_level
 pub type Bend = Int where -widest_bend <= it <= widest_bend
 pub type OvertoneIndex = Int where 0 <= it < overtone_count
@@ -26,6 +29,16 @@ pub table Preset | label: Str | heights: [u16; 8]                               
 // A removed overtone remembers its level, so that it can be put back.
 pub data Overtone { level: Level, bend: Bend = 0, is_removed: Bool = false }
 
+pub fn Overtone.heard_level(self) -> Level {
+  if @is_removed { 0 } else { @level }
+}
+
+// Turning an overtone all the way down removes it, and turning it up brings it back.
+pub fn Overtone.set_level(edit self, level: Level) {
+  @is_removed = level == 0
+  @level = if level == 0 { restored_level } else { level }
+}
+
 pub data Voice { preset: Preset, overtones: [Overtone; 8], stretch: Stretch = pitch.octave }
 
 // One sine wave of a tone, which is either its fundamental or an overtone.
@@ -33,14 +46,7 @@ pub data Partial { height: Int, level: Level }
 
 pub fn Voice.of(preset: Preset) -> Voice {
   var overtones = [Overtone { level: 0 }; 8]
-  for index, level in preset.levels {
-    overtones[index] = if level == 0 {
-      Overtone { level: 40, is_removed: true }
-    } else {
-      Overtone { level }
-    }
-  }
-
+  for index, level in preset.levels { overtones[index].set_level(level) }
   Voice { preset, overtones }
 }
 
@@ -61,8 +67,7 @@ pub fn Voice.height(self, index: OvertoneIndex) -> Int {
 pub fn Voice.partials(self) -> List<Partial> {
   var partials: List<Partial> = [Partial { height: 0, level: full_level }]
   for index, overtone in @overtones {
-    level = if overtone.is_removed { 0 } else { overtone.level }
-    partials.push(Partial { height: @height(index), level })
+    partials.push(Partial { height: @height(index), level: overtone.heard_level() })
   }
 
   partials

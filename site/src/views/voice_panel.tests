@@ -1,0 +1,61 @@
+import test_tabs { css, wait }
+import ../helpers { open_at_rest, pitch_of, valleys }
+
+with test_tabs
+
+test "a reed has other valleys than strings, and only the loose bead moves to one" {
+  tab = open_at_rest()
+  tab.click("Reed")
+  wait(2s)
+  expect valleys(tab) == "1:1 342¢ 9:7 7:5 725¢ 5:3 9:5 1234¢ 7:3"
+  expect (pitch_of(tab, "Pearl"), pitch_of(tab, "Amber")) == (0, 725)
+  expect tab.attribute("Reed", "aria-pressed") == "true"
+}
+
+// The fifth is the gap between the third harmonic and the second, so it becomes 1997 - 1260.
+test "stretching the overtones carries a bead along in its valley" {
+  tab = open_at_rest()
+  tab.type("Stretch them all", "1260")
+  wait(2s)
+  expect pitch_of(tab, "Amber") == 737
+  expect tab.texts(css(".multiple"))[..3] == ["2.07", "3.17", "4.29"]
+  expect tab.is_visible("octave = 1260¢") and tab.is_visible("Reshaped strings")
+  tab.click("Strings")
+  wait(2s)
+  expect pitch_of(tab, "Amber") == 702 and tab.value("Stretch them all") == "1200"
+}
+
+test "removing the seventh harmonic takes away its valleys, and it comes back as it was" {
+  tab = open_at_rest()
+  before = valleys(tab)
+  tab.click("Overtone 6")
+  expect before.contains("7:") and not valleys(tab).contains("7:")
+  expect tab.value("Level of overtone 6") == "0" and tab.is_disabled("Bend overtone 6")
+  tab.click("Overtone 6")
+  expect valleys(tab) == before and tab.value("Level of overtone 6") == "30"
+}
+
+test "turning an overtone right down removes it, and turning it up restores it" {
+  tab = open_at_rest()
+  tab.type("Level of overtone 2", "0")
+  expect tab.attribute("Overtone 2", "aria-pressed") == "false"
+  tab.type("Level of overtone 7", "60")
+  expect tab.attribute("Overtone 7", "aria-pressed") == "true" and valleys(tab).contains("8:5")
+}
+
+test "bending one overtone moves the valleys that it makes" {
+  tab = open_at_rest()
+  tab.click("Flute")
+  tab.focus("Level of overtone 2")
+  tab.type("Bend overtone 2", "-30")
+  wait(2s)
+  expect pitch_of(tab, "Amber") == 672 and valleys(tab).contains("2:1")
+  expect tab.is_visible("−30¢")
+}
+
+test "with no overtones, only the unison is left" {
+  tab = open_at_rest()
+  for number in 1..=6 { tab.click("Overtone {number}") }
+  wait(3s)
+  expect valleys(tab) == "1:1"
+}

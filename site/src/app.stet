@@ -1,8 +1,13 @@
 import site
 import widgets/toasts
 import widgets/tooltips
+import ./sound/speaker { Speaker, WebAudio }
+import ./state/mixer
+import ./views/sound_button { SoundButton }
 import ./views/stage { Stage }
 import ./views/voice_panel { VoicePanel }
+
+with Speaker = WebAudio {}
 
 const config = site.Config { base: "./" }
 
@@ -11,8 +16,15 @@ view Page() {
     <header class="masthead">
       <h1>"Notes Like Magnets"</h1>
       <p>"Hills are rough. Valleys are smooth. Tones roll."</p>
+      <div class="row end"><SoundButton/></div>
     </header>
-    <main class="desk">
+    // A mouse counts as a gesture when it goes down, but a finger only when it comes up.
+    <main
+      class="desk"
+      on.pointerdown={mixer.wake()}
+      on.pointerup={mixer.wake()}
+      on.keydown={if event.key != "Tab" { mixer.wake() }}
+    >
       <Stage/>
       <VoicePanel/>
     </main>

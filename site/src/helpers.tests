@@ -1,4 +1,6 @@
 import test_tabs { BrowserTab, css, open_tab, wait }
+import ./sound/speaker { Speaker }
+import ./sound/synth { Tone }
 
 // Opens the page, and waits for the opening bead to roll into its valley.
 pub fn open_at_rest() -> BrowserTab {
@@ -34,4 +36,12 @@ pub fn drop_at(tab: BrowserTab, pitch: Int) {
   tab.pointer_down()
   tab.pointer_up()
   wait(2s)
+}
+
+pub data Ear {}
+
+pub Ear is Speaker {
+  fn wake(self) {}
+
+  fn play(self, _tones: [Tone]) {}
 }

@@ -1,7 +1,8 @@
 import test_tabs { css, open_tab, wait }
-import ../helpers { drop_at, open_at_rest }
+import ../helpers { Ear, drop_at, open_at_rest }
+import ../sound/speaker { Speaker }
 
-with test_tabs
+with test_tabs, Speaker = Ear {}
 
 test "an arc is rough until its beads lock, and then names their ratio" {
   tab = open_tab("/")

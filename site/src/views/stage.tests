@@ -1,7 +1,8 @@
 import test_tabs { css, wait }
-import ../helpers { drop_at, grab, open_at_rest, pitch_of, point_at, valleys, x_at }
+import ../helpers { Ear, drop_at, grab, open_at_rest, pitch_of, point_at, valleys, x_at }
+import ../sound/speaker { Speaker }
 
-with test_tabs
+with test_tabs, Speaker = Ear {}
 
 test "a dragged bead waits on the hill while it's held, and rolls when it's released" {
   set_time_limit(120s)

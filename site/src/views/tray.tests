@@ -1,7 +1,8 @@
 import test_tabs { css, wait }
-import ../helpers { open_at_rest, pitch_of, valleys }
+import ../helpers { Ear, open_at_rest, pitch_of, valleys }
+import ../sound/speaker { Speaker }
 
-with test_tabs
+with test_tabs, Speaker = Ear {}
 
 test "the tray names each bead's note, and pins and unpins it" {
   tab = open_at_rest()

@@ -1,7 +1,8 @@
 import test_tabs { css, wait }
-import ../helpers { open_at_rest, pitch_of, valleys }
+import ../helpers { Ear, open_at_rest, pitch_of, valleys }
+import ../sound/speaker { Speaker }
 
-with test_tabs
+with test_tabs, Speaker = Ear {}
 
 test "a reed has other valleys than strings, and only the loose bead moves to one" {
   tab = open_at_rest()

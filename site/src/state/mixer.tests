@@ -1,0 +1,45 @@
+import test_tabs { wait }
+import ../helpers { Ear, open_at_rest }
+
+with test_tabs, Speaker = Ear {}
+
+fn heard() -> List<Tone> { Speaker.play.calls.last()?.args.tones else [] }
+
+fn pitches() -> List<Int> { heard().map(tone => Int(tone.pitch)) }
+
+test "the page is silent until it's touched, and then each bead hums at its pitch" {
+  tab = open_at_rest()
+  tab.press("tab")
+  expect pitches() == [] and Speaker.wake.calls.is_empty()
+  tab.press_in("Amber bead", "right")
+  expect pitches() == [0, 884] and not Speaker.wake.calls.is_empty()
+  tab.click("Remove Pearl")
+  expect pitches() == [884]
+}
+
+test "the beads hum in the voice that's chosen" {
+  tab = open_at_rest()
+  tab.click("Gong")
+  wait(1s)
+  expect heard().map(tone => (Int(tone.pitch), tone.partials[1].height)) == [(0, 720), (720, 720)]
+}
+
+test "once it's muted, only the button brings the sound back" {
+  tab = open_at_rest()
+  tab.click("Turn sound on")
+  expect pitches() == [0, 702]
+  tab.click("Mute")
+  tab.click("Amber bead")
+  expect pitches() == []
+  tab.press_in("Turn sound on", "enter")
+  expect pitches() == [0, 702]
+}
+
+test "a hidden tab is silent" {
+  tab = open_at_rest()
+  tab.click("Turn sound on")
+  tab.hide()
+  expect pitches() == []
+  tab.show()
+  expect pitches() == [0, 702]
+}

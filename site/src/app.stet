@@ -2,7 +2,9 @@ import site
 import widgets/toasts
 import widgets/tooltips
 import ./sound/speaker { Speaker, WebAudio }
+import ./state/keys
 import ./state/mixer
+import ./views/keyboard { Keyboard }
 import ./views/sound_button { SoundButton }
 import ./views/stage { Stage }
 import ./views/voice_panel { VoicePanel }
@@ -11,8 +13,15 @@ with Speaker = WebAudio {}
 
 const config = site.Config { base: "./" }
 
+// The scale is all that's saved, and nothing but a capture can replace it.
+claim never uses Storage.set except [keys.capture]
+
 view Page() {
-  <div class="page dark">
+  <div
+    class="page dark"
+    on.keydown={_ = keyboard.key_down(event)}
+    on.keyup={keyboard.key_up(event)}
+  >
     <header class="masthead">
       <h1>"Notes Like Magnets"</h1>
       <p>"Hills are rough. Valleys are smooth. Tones roll."</p>
@@ -27,6 +36,7 @@ view Page() {
     >
       <Stage/>
       <VoicePanel/>
+      <Keyboard/>
     </main>
     <toasts.ToastList/>
     <tooltips.Tooltips/>

@@ -45,3 +45,8 @@ pub Ear is Speaker {
 
   fn play(self, _tones: [Tone]) {}
 }
+
+// What's sounding now. The test has to provide an Ear.
+pub fn heard() -> List<Tone> { Speaker.play.calls.last()?.args.tones else [] }
+
+pub fn pitches_heard() -> List<Int> { heard().map(tone => Int(tone.pitch)) }

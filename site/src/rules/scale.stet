@@ -1,4 +1,5 @@
 // A scale is a record of a landscape's valleys, with one for each key that it uses.
+import json { Json }
 import ./landscape { Landscape }
 import ./pitch { Pitch }
 import ./voice { Voice }
@@ -16,6 +17,8 @@ pub type Scale {
 }
   claim 1 <= @pitches.size <= key_count
   claim every key in 1..@pitches.size { @pitches[key] - @pitches[key - 1] >= least_step }
+
+pub Scale is Json
 
 // Returns none if there's no valley to capture.
 pub fn Scale.capture(landscape: Landscape, voice: Voice) -> Scale? {

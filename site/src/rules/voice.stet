@@ -1,4 +1,5 @@
 // A voice is the recipe for a tone: which overtones sound above its fundamental, and how loudly.
+import json { Json }
 import ./pitch
 
 pub const overtone_count = 8
@@ -40,6 +41,8 @@ pub fn Overtone.set_level(edit self, level: Level) {
 }
 
 pub data Voice { preset: Preset, overtones: [Overtone; 8], stretch: Stretch = pitch.octave }
+
+pub Voice is Json
 
 // One sine wave of a tone, which is either its fundamental or an overtone.
 pub data Partial { height: Int, level: Level }

@@ -1,18 +1,24 @@
 // Decides what can be heard.
 import ../sound/speaker { Speaker }
 import ../sound/synth { Tone }
+import ./keys
 import ./line
 import ./timbre
 
 const bead_loudness = 0.05
+const key_loudness = 0.08
 
 // The sound comes on at the first touch, unless it has been turned off.
 pub type Power = untouched | on | off
 
 pub var power = Power.untouched
+pub var beads_hum = true
+
+// The keys keep the voice that they were captured in, unless this is set.
+pub var keys_follow_voice = false
 var is_in_view = true
 
-live tones = if @power == :on and @is_in_view { bead_tones() } else { [] }
+live tones = if @power == :on and @is_in_view { bead_tones() + key_tones() } else { [] }
 
 pub fn wake() {
   if @power == :off { return }
@@ -25,7 +31,12 @@ pub fn toggle() {
   wake()
 }
 
+pub fn set_beads_hum(is_on: Bool) { @beads_hum = is_on }
+
+pub fn set_keys_follow_voice(is_on: Bool) { @keys_follow_voice = is_on }
+
 fn bead_tones() -> List<Tone> {
+  if not @beads_hum { return [] }
   var humming = List<Tone>()
   for slot, found in line.board.slots {
     bead = found else continue
@@ -34,6 +45,23 @@ fn bead_tones() -> List<Tone> {
   }
 
   humming
+}
+
+fn key_tones() -> List<Tone> {
+  captured = keys.captured else return []
+  voice = if @keys_follow_voice { timbre.voice } else { captured.voice }
+  var played = List<Tone>()
+  for key, at in captured.pitches {
+    if not keys.is_down(key) { continue }
+    played.push(Tone {
+      source: :key(key),
+      pitch: at,
+      partials: voice.partials(),
+      loudness: key_loudness,
+    })
+  }
+
+  played
 }
 
 task keep_playing {

@@ -1,20 +1,16 @@
 import test_tabs { wait }
-import ../helpers { Ear, open_at_rest }
+import ../helpers { Ear, heard, open_at_rest, pitches_heard }
 
 with test_tabs, Speaker = Ear {}
-
-fn heard() -> List<Tone> { Speaker.play.calls.last()?.args.tones else [] }
-
-fn pitches() -> List<Int> { heard().map(tone => Int(tone.pitch)) }
 
 test "the page is silent until it's touched, and then each bead hums at its pitch" {
   tab = open_at_rest()
   tab.press("tab")
-  expect pitches() == [] and Speaker.wake.calls.is_empty()
+  expect pitches_heard() == [] and Speaker.wake.calls.is_empty()
   tab.press_in("Amber bead", "right")
-  expect pitches() == [0, 884] and not Speaker.wake.calls.is_empty()
+  expect pitches_heard() == [0, 884] and not Speaker.wake.calls.is_empty()
   tab.click("Remove Pearl")
-  expect pitches() == [884]
+  expect pitches_heard() == [884]
 }
 
 test "the beads hum in the voice that's chosen" {
@@ -27,19 +23,19 @@ test "the beads hum in the voice that's chosen" {
 test "once it's muted, only the button brings the sound back" {
   tab = open_at_rest()
   tab.click("Turn sound on")
-  expect pitches() == [0, 702]
+  expect pitches_heard() == [0, 702]
   tab.click("Mute")
   tab.click("Amber bead")
-  expect pitches() == []
+  expect pitches_heard() == []
   tab.press_in("Turn sound on", "enter")
-  expect pitches() == [0, 702]
+  expect pitches_heard() == [0, 702]
 }
 
 test "a hidden tab is silent" {
   tab = open_at_rest()
   tab.click("Turn sound on")
   tab.hide()
-  expect pitches() == []
+  expect pitches_heard() == []
   tab.show()
-  expect pitches() == [0, 702]
+  expect pitches_heard() == [0, 702]
 }

@@ -3,6 +3,7 @@ import ../state/line
 import ./arcs { Arcs }
 import ./bead
 import ./geometry
+import ./keyboard
 import ./meter { Meter }
 import ./terrain
 import ./tray { Tray }
@@ -42,6 +43,7 @@ pub view Stage() {
     >
       <terrain.Hills/>
       <terrain.Valleys/>
+      <keyboard.Marks/>
       <Arcs/>
       for pointer, grip in line.grips key pointer { <bead.Tether grip={grip}/> }
       for slot, found in line.board.slots key slot {

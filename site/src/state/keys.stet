@@ -1,0 +1,67 @@
+// The captured scale, and which of its keys are down.
+import json { Json }
+import storage
+import ../rules/scale { Scale }
+import ./line
+import ./timbre
+
+// Even the lightest tap sounds for this long.
+const shortest_note = 160ms
+const run_pace = 240ms
+
+data Saved { scale: Scale? = none }
+Saved is Json
+
+// What's holding a key down, which is that key on the computer's keyboard, or a pointer.
+pub type Finger = typing(key: Int) | pointer(id: Int)
+
+live saved = storage.slot("scale", Saved {})
+pub live captured = @saved.value.scale
+
+var held = Map<Finger, Int>()
+
+// This is the only code that changes the scale. If there's no valley, it keeps the old one and
+// returns false.
+pub fn capture() -> Bool {
+  new = Scale.capture(line.landscape, timbre.voice) else return false
+  run_up.stop()
+  @saved.set(Saved { scale: new })
+  true
+}
+
+pub fn is_down(key: Int) -> Bool {
+  ring.running_for(key) or @held.any((_, other) => other == key)
+}
+
+pub fn press(finger: Finger, key: Int) {
+  @held[finger] = key
+  ring(key)
+}
+
+pub fn release(finger: Finger) { _ = @held.swap_remove(finger) }
+
+pub fn release_all() { @held = Map() }
+
+pub action ring(key: Int) {
+  restart if running for key
+
+  await sleep(shortest_note)
+}
+
+// Plays each key in turn.
+pub action run_up() {
+  restart if running
+
+  for key in 0..(@captured?.pitches.size else 0) {
+    ring(key)
+    await sleep(run_pace)
+  }
+}
+
+// A key that's let go in another window is never reported.
+task release_on_leaving {
+  loop {
+    await Window.wait_for(["blur"])
+    release_all()
+  }
+}

@@ -1,0 +1,133 @@
+// The captured scale, as a row of keys.
+import icons { Icon }
+import widgets/toasts
+import ../rules/pitch { Pitch }
+import ../rules/scale { Scale }
+import ../state/keys
+import ../state/mixer
+import ./geometry { across, x_of }
+
+// The top row of letters. Keys go by their place, so they rise from left to right in any layout.
+table Cap | code: Str      | letter: Str {
+  q       | "KeyQ"         | "Q"
+  w       | "KeyW"         | "W"
+  e       | "KeyE"         | "E"
+  r       | "KeyR"         | "R"
+  t       | "KeyT"         | "T"
+  y       | "KeyY"         | "Y"
+  u       | "KeyU"         | "U"
+  i       | "KeyI"         | "I"
+  o       | "KeyO"         | "O"
+  p       | "KeyP"         | "P"
+  left    | "BracketLeft"  | "["
+  right   | "BracketRight" | "]"
+}
+
+fn key_of(event: KeyEvent) -> Int? { Cap.all.find_where(cap => cap.code == event.code) }
+
+// Returns whether the key was one of the scale's.
+pub fn key_down(event: KeyEvent) -> Bool {
+  // A Mac doesn't report the keys that are let go while Command is down.
+  if event.meta { keys.release_all() }
+  if event.ctrl or event.meta or event.alt { return false }
+  key = key_of(event) else return false
+  event.prevent_default()
+  if event.repeat { return true }
+  mixer.wake()
+  keys.press(:typing(key), key)
+  true
+}
+
+pub fn key_up(event: KeyEvent) {
+  if key_of(event) is some(key) { keys.release(:typing(key)) }
+}
+
+pub fn capture() {
+  if keys.capture() {
+    mixer.wake()
+    keys.run_up()
+  } else {
+    toasts.show("There are no valleys to capture. Pin a bead, and it will make some.")
+  }
+}
+
+pub view Keyboard() {
+  <section class="panel" aria-labelledby="scale">
+    <header>
+      <h2 id="scale">"Scale"</h2>
+      <p class="summary" role="status">{summary(keys.captured)}</p>
+      <button class="primary" on.click={capture()}>
+        <Icon name={icons.magnet}/>"Capture the valleys"
+      </button>
+    </header>
+    <div class="keys">
+      for key, cap in Cap.all key key {
+        if keys.captured is some(captured) and captured.pitches.get(key) is some(at) {
+          <Key index={key} at={at} root={captured.root}/>
+        } else {
+          <div class="unused" aria-hidden="true">{cap.letter}</div>
+        }
+      }
+    </div>
+    <Options/>
+  </section>
+}
+
+fn summary(captured: Scale?) -> Text {
+  found = captured else return "Capture the valleys, and each one gets a key."
+  "{found.pitches.size.with_noun("note", "notes")} from {found.voice.name()}"
+}
+
+view Key(index: Int, at: Pitch, root: Pitch) {
+  live letter = Cap.all[index].letter
+
+  <button
+    class="plain key"
+    class.down={keys.is_down(index)}
+    aria-label="Key {@letter}, {pitch.note_name(at)}"
+    style.--hue={F64(at).floor_mod(1200.0) * 0.3 + 170.0}
+    on.pointerdown={if event.button == 0 { keys.press(:pointer(event.id), index) }}
+    on.pointerup={keys.release(:pointer(event.id))}
+    on.pointerleave={keys.release(:pointer(event.id))}
+    on.click={if event.click_count == 0 { keys.ring(index) }}
+  >
+    <span class="letter">{@letter}</span>
+    <strong>{pitch.interval_name(at - root)}</strong>
+    <span class="note">{pitch.note_name(at)}</span>
+  </button>
+}
+
+view Options() {
+  <footer>
+    <button class="ghost small" disabled={keys.captured is none} on.click={keys.run_up()}>
+      <Icon name={icons.play}/>"Play it through"
+    </button>
+    <label>
+      <input
+        type="checkbox"
+        role="switch"
+        checked={mixer.beads_hum}
+        on.change={mixer.set_beads_hum(checked)}
+      />
+      "Beads hum"
+    </label>
+    <label data-tip="Hear how the scale suits a voice that it wasn't made for">
+      <input
+        type="checkbox"
+        role="switch"
+        checked={mixer.keys_follow_voice}
+        on.change={mixer.set_keys_follow_voice(checked)}
+      />
+      "Keys use the current voice"
+    </label>
+  </footer>
+}
+
+// Marks the captured pitches on the stage, where they stay even when the valleys move away.
+pub view Marks() {
+  captured = keys.captured else return
+
+  for key, at in captured.pitches key key {
+    <div class="mark" class.down={keys.is_down(key)} style.left="{across(x_of(at))}%"></div>
+  }
+}

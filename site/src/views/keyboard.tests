@@ -1,0 +1,139 @@
+import test_tabs { BrowserTab, css, open_tab, wait }
+import ../helpers { Ear, heard, open_at_rest, pitches_heard }
+import ../sound/speaker { Speaker }
+
+with test_tabs, Speaker = Ear {}
+
+const just_intonation = "1:1 7:6 6:5 5:4 4:3 7:5 3:2 5:3 7:4 2:1 7:3 5:2"
+
+fn intervals(tab: BrowserTab) -> Text { tab.texts(css(".key strong")).join(" ") }
+
+// Captures a preset's valleys, and hushes the beads so that only the keys are heard.
+fn open_with_scale(preset: Str) -> BrowserTab {
+  tab = open_at_rest()
+  tab.click(preset)
+  tab.click("Beads hum")
+  tab.click("Capture the valleys")
+  wait(4s)
+  tab
+}
+
+test "a capture gives each valley a key, and marks it on the line" {
+  tab = open_with_scale("Flute")
+  expect tab.texts(css(".key .letter")) == ["Q", "W", "E", "R"]
+  expect intervals(tab) == "1:1 3:2 888¢ 2:1"
+  expect tab.texts(css(".key .note")) == ["C4", "G4 +2", "A4 −12", "C5"]
+  expect tab.count(css(".unused")) == 8 and tab.is_visible("4 notes from Flute")
+  expect tab.count(css(".mark")) == 4 and tab.count(css(".mark[style*='50.11%']")) == 1
+}
+
+test "a new scale plays itself through, from the bottom up" {
+  tab = open_with_scale("Strings")
+  tab.click("Flute")
+  tab.click("Capture the valleys")
+  wait(100ms)
+  for expected in [[0], [702], [888], [1200]] {
+    expect pitches_heard() == expected
+    wait(240ms)
+  }
+
+  expect pitches_heard() == []
+}
+
+test "the top row of letters plays chords, for as long as they're held" {
+  tab = open_with_scale("Strings")
+  for key in ["q", "r", "u", "]"] { tab.key_down(key) }
+  wait(1s)
+  expect pitches_heard() == [0, 386, 702, 1586] and tab.count(css(".key.down")) == 4
+  tab.key_up("r")
+  expect pitches_heard() == [0, 702, 1586]
+}
+
+test "a quick tap is still heard, by the mouse or by Enter" {
+  tab = open_with_scale("Strings")
+  tab.click("Key R, E4 −14")
+  expect pitches_heard() == [386]
+  wait(1s)
+  tab.press_in("Key P, C5", "enter")
+  expect pitches_heard() == [1200]
+  wait(1s)
+  expect pitches_heard() == []
+}
+
+test "a key stops when the mouse slides off it, unless it's also held from the keyboard" {
+  tab = open_with_scale("Strings")
+  tab.key_down("q")
+  for label in ["Key Q, C4", "Key P, C5"] {
+    tab.hover(label)
+    tab.pointer_down()
+    tab.hover(css("h1"))
+    wait(1s)
+    expect pitches_heard() == [0]
+    tab.pointer_up()
+  }
+}
+
+test "a key with no valley, and a browser's shortcut, play nothing" {
+  tab = open_with_scale("Flute")
+  tab.press("t")
+  tab.press("ctrl+e")
+  expect pitches_heard() == []
+}
+
+test "a held key doesn't stick when the tab is left" {
+  tab = open_with_scale("Flute")
+  tab.key_down("w")
+  tab.hide()
+  wait(1s)
+  tab.show()
+  expect pitches_heard() == []
+}
+
+test "the scale outlasts every change but another capture" {
+  tab = open_with_scale("Strings")
+  tab.click("Reed")
+  tab.type("Stretch them all", "1300")
+  tab.click("Drop a bead")
+  tab.click("Remove Pearl")
+  wait(2s)
+  expect intervals(tab) == just_intonation
+  tab.reload()
+  expect intervals(tab) == just_intonation and tab.is_visible("12 notes from Strings")
+  tab.click("Gong")
+  tab.click("Capture the valleys")
+  expect intervals(tab) != just_intonation and tab.has_text(css(".summary"), "from Gong")
+}
+
+test "capturing level ground is refused, and keeps the old scale" {
+  tab = open_with_scale("Strings")
+  tab.click("Remove Pearl")
+  tab.click("Capture the valleys")
+  expect tab.is_visible("There are no valleys to capture. Pin a bead, and it will make some.")
+  expect intervals(tab) == just_intonation
+}
+
+test "the keys keep their voice, unless they're asked to use the current one" {
+  tab = open_with_scale("Strings")
+  tab.click("Gong")
+  tab.key_down("u")
+  expect heard().map(tone => (Int(tone.pitch), tone.partials[1].height)) == [(702, 1200)]
+  tab.click("Keys use the current voice")
+  expect heard().map(tone => (Int(tone.pitch), tone.partials[1].height)) == [(702, 720)]
+}
+
+test "a capture can still be played if there's no room to save it" {
+  tab = open_at_rest()
+  tab.set_storage_full(true)
+  tab.click("Capture the valleys")
+  wait(4s)
+  expect intervals(tab) == just_intonation
+}
+
+test "a saved scale that isn't in rising order is ignored" {
+  tab = open_with_scale("Flute")
+  saved = tab.stored(:local, "scale") else ""
+  expect saved.contains("[0,702,888,1200]")
+  tab.store(:local, "scale", saved.replace("702,888", "888,702"))
+  tab.reload()
+  expect intervals(tab) == "" and tab.is_disabled("Play it through")
+}

@@ -5,6 +5,7 @@ import ./sound/speaker { Speaker, WebAudio }
 import ./state/keys
 import ./state/mixer
 import ./views/keyboard { Keyboard }
+import ./views/ladder { Ladder }
 import ./views/sound_button { SoundButton }
 import ./views/stage { Stage }
 import ./views/voice_panel { VoicePanel }
@@ -37,6 +38,7 @@ view Page() {
       <Stage/>
       <VoicePanel/>
       <Keyboard/>
+      <Ladder/>
     </main>
     <toasts.ToastList/>
     <tooltips.Tooltips/>

@@ -55,6 +55,9 @@ fn of_sines(one: F64, other: F64) -> F64 {
   5.56 * ((-0.84 * gap).exp() - (-1.38 * gap).exp())
 }
 
+// Whether two sines are nearer than the gap at which their roughness has faded to half.
+pub fn are_close(one: F64, other: F64) -> Bool { gap_between(one, other) < 2.5 }
+
 // The distance between two frequencies, scaled so that the roughest is about 1 at any height.
 fn gap_between(one: F64, other: F64) -> F64 {
   (one - other).abs() / (0.0207 * min(one, other) + 18.96)

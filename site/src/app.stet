@@ -1,13 +1,18 @@
+// Notes Like Magnets: tones that roll across a landscape of their own roughness.
+import icons { Icon }
 import site
+import widgets/shortcuts { Command }
 import widgets/toasts
 import widgets/tooltips
 import ./sound/speaker { Speaker, WebAudio }
 import ./state/keys
 import ./state/mixer
+import ./views/help { Help }
 import ./views/keyboard { Keyboard }
 import ./views/ladder { Ladder }
 import ./views/sound_button { SoundButton }
 import ./views/stage { Stage }
+import ./views/tray
 import ./views/voice_panel { VoicePanel }
 
 with Speaker = WebAudio {}
@@ -17,30 +22,56 @@ const config = site.Config { base: "./" }
 // The scale is all that's saved, and nothing but a capture can replace it.
 claim never uses Storage.set except [keys.capture]
 
+type Shortcut = drop | capture | sound | help
+
+const commands: List<Command<Shortcut>> = [
+  Command { id: :drop, label: "Drop a bead", keys: "n" },
+  Command { id: :capture, label: "Capture the valleys", keys: "c" },
+  Command { id: :sound, label: "Turn the sound on or off", keys: "m" },
+  Command { id: :help, label: "Show this help", keys: "?" },
+]
+
+var shortcut_listener = shortcuts.Listener()
+var shows_help = false
+
+fn key_down(event: KeyEvent) {
+  if keyboard.key_down(event) or event.repeat { return }
+  shortcut = @shortcut_listener.press(event, commands) else return
+  match shortcut {
+    :drop => tray.drop_anywhere()
+    :capture => keyboard.capture()
+    :sound => mixer.toggle()
+    :help => @shows_help = true
+  }
+}
+
 view Page() {
-  <div
-    class="page dark"
-    on.keydown={_ = keyboard.key_down(event)}
-    on.keyup={keyboard.key_up(event)}
-  >
-    <header class="masthead">
-      <h1>"Notes Like Magnets"</h1>
-      <p>"Hills are rough. Valleys are smooth. Tones roll."</p>
-      <div class="row end"><SoundButton/></div>
-    </header>
+  <div class="page dark" on.keydown={key_down(event)} on.keyup={keyboard.key_up(event)}>
+    <Masthead/>
     // A mouse counts as a gesture when it goes down, but a finger only when it comes up.
-    <main
-      class="desk"
-      on.pointerdown={mixer.wake()}
-      on.pointerup={mixer.wake()}
-      on.keydown={if event.key != "Tab" { mixer.wake() }}
-    >
+    <main class="desk" on.pointerdown={mixer.wake()} on.pointerup={mixer.wake()}>
       <Stage/>
       <VoicePanel/>
       <Keyboard/>
       <Ladder/>
     </main>
+    if @shows_help {
+      <Help commands={commands} on.close={@shows_help = false}/>
+    }
     <toasts.ToastList/>
     <tooltips.Tooltips/>
   </div>
+}
+
+view Masthead() {
+  <header class="masthead">
+    <h1>"Notes Like Magnets"</h1>
+    <p>"Hills sound rough, valleys sound smooth, and tones roll downhill."</p>
+    <div class="row end">
+      <button class="ghost" on.click={@shows_help = true}>
+        <Icon name={icons.circle_help}/>"Help"
+      </button>
+      <SoundButton/>
+    </div>
+  </header>
 }

@@ -1,7 +1,7 @@
 import test_tabs { css, open_tab, wait }
-import ./helpers { open_at_rest, pitch_of, valleys }
+import ./helpers { Ear, open_at_rest, pitch_of, pitches_heard, valleys }
 
-with test_tabs
+with test_tabs, Speaker = Ear {}
 
 test "the page opens with a bead that rolls down to a pure fifth" {
   tab = open_tab("/")
@@ -19,4 +19,56 @@ test "the ridge is the roughness of each interval, and a bead sits on it" {
   for point in ["300,319", "800,595", "902,768", "1400,850"] { expect ridge.contains(" {point} ") }
   style = tab.attribute("Amber bead", "style") else ""
   expect style.contains("left: 50.11%") and style.contains("top: 76.8%")
+}
+
+test "the hints follow what has been tried, in whatever order" {
+  tab = open_at_rest()
+  expect tab.has_text(css(".hint"), "Drag a loose bead")
+  tab.press_in("Pearl bead", "right")
+  tab.click("Bell")
+  tab.click("Strings")
+  expect tab.has_text(css(".hint"), "Drag a loose bead")
+  tab.press_in("Amber bead", "right")
+  expect tab.has_text(css(".hint"), "drop another bead")
+  tab.press("n")
+  expect tab.has_text(css(".hint"), "Capture the valleys")
+  tab.press("c")
+  expect not tab.has_text(css(".hint"), "Capture the valleys")
+}
+
+test "the caption says whose landscape it is" {
+  tab = open_at_rest()
+  tab.click("Drop a bead")
+  expect tab.texts(css(".caption h2")) == ["What Sky feels"]
+  tab.click("Pin Sky")
+  expect tab.texts(css(".caption h2")) == ["What a new bead would feel"]
+  tab.focus("Amber bead")
+  tab.focus("Pearl bead")
+  expect tab.texts(css(".caption h2")) == ["What Amber feels"]
+}
+
+test "the shortcuts do what the help says" {
+  tab = open_at_rest()
+  tab.press("?")
+  expect tab.is_visible("Why notes attract") and tab.is_visible("Turn the sound on or off")
+  tab.click("Close")
+  tab.press("m")
+  expect pitches_heard() == [0, 702]
+  tab.press_in("Amber bead", "m")
+  expect pitches_heard() == []
+  tab.press("c")
+  expect tab.count(css(".key")) == 12
+  for _ in 0..5 { tab.press("n") }
+  expect tab.count(css(".bead")) == 6
+  expect tab.is_visible("The line holds 6 beads. Remove one to drop another.")
+}
+
+test "a key that's let go while the help is open stops sounding" {
+  tab = open_at_rest()
+  tab.press("c")
+  tab.key_down("q")
+  tab.click("Help")
+  tab.key_up("q")
+  wait(4s)
+  expect pitches_heard() == [0, 702]
 }

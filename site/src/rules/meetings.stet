@@ -41,5 +41,9 @@ pub fn among(all: [Rung]) -> List<Meeting> {
 
 fn kind_of(one: Rung, other: Rung) -> Kind? {
   if (one.height - other.height).abs() <= matching_cents { return :matched }
-  if roughness.are_close(pitch.hertz(one.height), pitch.hertz(other.height)) { :clashing } else { none }
+  if roughness.are_close(pitch.hertz(one.height), pitch.hertz(other.height)) {
+    :clashing
+  } else {
+    none
+  }
 }

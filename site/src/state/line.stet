@@ -20,6 +20,7 @@ pub data Grip { slot: Slot, height: F64? = none }
 
 pub var board = opening_board()
 var last_touched: Slot? = 1
+pub var has_been_moved = false
 
 // By the pointer's id, since each finger can hold a bead.
 pub var grips = Map<Int, Grip>()
@@ -75,6 +76,7 @@ pub fn hop(slot: Slot, direction: Int) {
   nearest = valleys.filter(at => (at - from) * direction > 0).min_by(at => (at - from).abs())
   @board.place(slot, nearest else (from + plain_hop * direction).clamp(pitch.lowest, pitch.highest))
   touch(slot)
+  @has_been_moved = true
 }
 
 // A second pointer on the same bead takes it over.
@@ -92,6 +94,7 @@ pub fn pull(pointer: Int, hand: Pitch, height: F64) {
   @grips[pointer] = Grip { slot, height }
   @board.pull(slot, hand)
   @board.follow_hand(timbre.curve, slot)
+  if not @board.is_pinned(slot) { @has_been_moved = true }
 }
 
 pub fn let_go(pointer: Int) {

@@ -5,6 +5,7 @@ import ../rules/beads { Bead, Slot }
 import ../rules/pitch { Pitch }
 import ../state/ground
 import ../state/line
+import ../state/mixer
 import ./geometry { across, down, on_ground }
 
 const names: List<Text> = ["Pearl", "Amber", "Sky", "Rose", "Lime", "Violet"]
@@ -18,6 +19,7 @@ pub fn drop(at: Pitch) -> Slot? {
     return none
   }
 
+  mixer.wake()
   Window.focus("bead-{slot}")
   slot
 }
@@ -37,6 +39,7 @@ fn press(slot: Slot, event: KeyEvent) {
   }
 
   event.prevent_default()
+  mixer.wake()
 }
 
 fn hop(slot: Slot, direction: Int, event: KeyEvent) {

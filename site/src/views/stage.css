@@ -25,3 +25,17 @@
   gap: 24px;
   pointer-events: none;
 }
+
+.listener { color: var(--bead) }
+
+.hint {
+  margin: 2px 0 0;
+  color: #c9cde3;
+  line-height: 1.3;
+}
+
+@media (width < 700px) {
+  .stage { min-height: 380px }
+  .caption { inset-inline: 12px; gap: 10px }
+  .hint { font-size: 0.85rem }
+}

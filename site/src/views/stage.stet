@@ -1,4 +1,5 @@
 // The pitch line, with its landscape and its beads.
+import ../state/coach
 import ../state/line
 import ./arcs { Arcs }
 import ./bead
@@ -50,8 +51,24 @@ pub view Stage() {
         if found is some(each) { <bead.OnRidge slot={slot} bead={each}/> }
       }
     </div>
-    <div class="caption"><Meter/></div>
+    <Caption/>
     <terrain.Ruler/>
     <Tray/>
   </section>
+}
+
+view Caption() {
+  <div class="caption">
+    <div>
+      <h2>
+        if line.listener is some(slot) {
+          "What " <span class="listener slot-{slot}">{bead.name_of(slot)}</span> " feels"
+        } else {
+          "What a new bead would feel"
+        }
+      </h2>
+      <p class="hint" aria-live="polite">{coach.next?.hint else ""}</p>
+    </div>
+    <Meter/>
+  </div>
 }

@@ -1,0 +1,32 @@
+// Suggests the next thing to try, until everything has been tried once.
+import ../rules/voice { Voice }
+import ./keys
+import ./line
+import ./timbre
+
+pub table Lesson | hint: Str {
+  drag           | "Drag a loose bead toward another. Feel it resist, and then let go."
+  drop           | "Press any empty spot to drop another bead, and build a chord."
+  reshape        | "Now change the voice. Stretch its overtones, or try the bell, and watch the valleys move."
+  capture        | "Capture the valleys, and play them on the top row of letters."
+}
+
+var learned = Set<Lesson>()
+pub live next = Lesson.all.first_where(lesson => not @learned.has(lesson))
+
+live in_progress = Lesson.all.filter(is_being_done)
+
+fn is_being_done(lesson: Lesson) -> Bool {
+  match lesson {
+    :drag => line.has_been_moved
+    :drop => line.board.slots.count(bead => bead is not none) > 2
+    :reshape => timbre.voice != Voice.of(:strings)
+    :capture => keys.captured is not none
+  }
+}
+
+task take_notes {
+  restart on @in_progress
+
+  for lesson in @in_progress { @learned.add(lesson) }
+}

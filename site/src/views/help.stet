@@ -1,0 +1,32 @@
+// What's going on, and how to play.
+import widgets/dialog
+import widgets/shortcuts { Command }
+
+pub view Help<T: Copy + Equal + Owned>(commands: [Command<T>], on.close) {
+  <dialog.Dialog class="help" aria-labelledby="help" on.close={on.close()}>
+    <h2 id="help" tabindex="-1" autofocus>"Why notes attract"</h2>
+    <p>
+      "A tone is a stack of overtones. When two of them lie close without matching, they beat, and "
+      "that sounds rough. The landscape adds up that roughness for every pitch that a bead could "
+      "take. Its sharp valleys are where overtones line up, so a voice with other overtones has "
+      "other harmonies."
+    </p>
+    <p>
+      "The landscape is the one felt by the loose bead that you touched last, and the other beads "
+      "make it. Valleys are named from the lowest of those, by a ratio such as 3:2, or in cents (¢), "
+      "which are hundredths of a semitone."
+    </p>
+    <h3>"Beads"</h3>
+    <ul>
+      <li>"Press an empty spot to drop a bead, and drag one to push it uphill."</li>
+      <li>"Double-click a bead to pin it. To pin it on a hill, press Space while you hold it."</li>
+      <li>
+        "Tab to a bead, and the arrows hop between valleys, Enter pins it and Delete removes it."
+      </li>
+    </ul>
+    <h3>"Keys"</h3>
+    <p>"The top row of letters, from Q to ], plays the captured scale."</p>
+    <shortcuts.Sheet commands={commands}/>
+    <footer><button on.click={on.close()}>"Close"</button></footer>
+  </dialog.Dialog>
+}

@@ -79,6 +79,8 @@ html, body, .page {
 
 @media (width < 960px) {
   .page { padding-inline: 10px }
+  .masthead { row-gap: 2px }
+  .masthead .row { --gap: 2px }
 
   .desk {
     grid-template-columns: minmax(0, 1fr);

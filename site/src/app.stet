@@ -10,6 +10,7 @@ import ./state/mixer
 import ./views/help { Help }
 import ./views/keyboard { Keyboard }
 import ./views/ladder { Ladder }
+import ./views/share { ShareButton }
 import ./views/sound_button { SoundButton }
 import ./views/stage { Stage }
 import ./views/tray
@@ -71,6 +72,7 @@ view Masthead() {
       <button class="ghost" on.click={@shows_help = true}>
         <Icon name={icons.circle_help}/>"Help"
       </button>
+      <ShareButton/>
       <SoundButton/>
     </div>
   </header>

@@ -12,13 +12,13 @@ test "the page opens with a bead that rolls down to a pure fifth" {
 }
 
 // The heights come from the formula, worked out in Python. The roughest interval is 4.37 and the
-// smoothest 0.10, and they're drawn at 300 and 850.
+// smoothest 0.10, and they're drawn at 300 and 820.
 test "the ridge is the roughness of each interval, and a bead sits on it" {
   tab = open_at_rest()
   ridge = tab.attribute(css(".ridge"), "d") else ""
-  for point in ["300,319", "800,595", "902,768", "1400,850"] { expect ridge.contains(" {point} ") }
+  for point in ["300,318", "800,579", "902,743", "1400,820"] { expect ridge.contains(" {point} ") }
   style = tab.attribute("Amber bead", "style") else ""
-  expect style.contains("left: 50.11%") and style.contains("top: 76.8%")
+  expect style.contains("left: 50.11%") and style.contains("top: 74.3%")
 }
 
 test "the hints follow what has been tried, in whatever order" {
@@ -71,4 +71,17 @@ test "a key that's let go while the help is open stops sounding" {
   tab.key_up("q")
   wait(4s)
   expect pitches_heard() == [0, 702]
+}
+
+test "the page fits a phone" {
+  tab = open_at_rest()
+  tab.resize(360, 740)
+  for key in ["n", "n", "n", "n", "c"] { tab.press(key) }
+  expect not tab.overflows_horizontally(css("html"))
+}
+
+test "nothing that's done at random breaks the page" {
+  set_time_limit(120s)
+  tab = open_at_rest()
+  tab.run_random_steps(80)
 }

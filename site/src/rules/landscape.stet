@@ -50,7 +50,7 @@ pub spec fn Landscape.has_valley_at(self, at: Pitch) -> Bool {
   }
 }
 
-fn Landscape.is_valley(self, at: Pitch) -> Bool {
+pub fn Landscape.is_valley(self, at: Pitch) -> Bool {
   claim result == @has_valley_at(at)
 
   if at == pitch.lowest or @height(at - 1) <= @height(at) { return false }

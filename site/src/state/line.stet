@@ -1,8 +1,10 @@
 // The beads on the pitch line, and the time in which they roll.
-import ../rules/beads { Bead, Slot }
+import router
+import ../rules/beads { Bead, Hold, Slot }
 import ../rules/board { Board }
 import ../rules/landscape { Landscape }
 import ../rules/pitch { Pitch }
+import ../rules/scene
 import ./frames
 import ./timbre
 
@@ -18,8 +20,8 @@ const plain_hop = 100
 // A mouse or a finger that's on a bead. `height` is how far down the stage it is, from 0 to 1.
 pub data Grip { slot: Slot, height: F64? = none }
 
-pub var board = opening_board()
-var last_touched: Slot? = 1
+pub var board = linked_board() else opening_board()
+var last_touched = last_loose(@board)
 pub var has_been_moved = false
 
 // By the pointer's id, since each finger can hold a bead.
@@ -37,6 +39,12 @@ pub live landscape = Landscape.of(@board, timbre.curve, @listener)
 
 pub live is_rolling = @board.can_settle(timbre.curve)
 pub live is_full = @board.slots.all(bead => bead is not none)
+
+fn linked_board() -> Board? { scene.read_beads(try router.query("beads")) }
+
+fn last_loose(first: Board) -> Slot? {
+  Slot.of(try first.slots.find_last_where(bead => bead?.hold == Hold.loose))
+}
 
 // The second bead starts on a hill, so the first thing that anyone sees is it rolling to a fifth.
 fn opening_board() -> Board {

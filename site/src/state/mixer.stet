@@ -18,6 +18,8 @@ pub var beads_hum = true
 pub var keys_follow_voice = false
 var is_in_view = true
 
+pub live is_humming = @power == :on and @beads_hum
+
 live tones = if @power == :on and @is_in_view { bead_tones() + key_tones() } else { [] }
 
 pub fn wake() {

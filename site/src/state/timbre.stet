@@ -1,8 +1,10 @@
 // The voice that the beads hum in.
+import router
 import ../rules/roughness { Curve }
+import ../rules/scene
 import ../rules/voice { Bend, Level, OvertoneIndex, Preset, Stretch, Voice }
 
-pub var voice = Voice.of(:strings)
+pub var voice = scene.read_voice(router.query("voice") else "") else Voice.of(:strings)
 pub live curve = Curve.of(@voice)
 
 pub fn choose(preset: Preset) { @voice = Voice.of(preset) }

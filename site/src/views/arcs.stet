@@ -8,8 +8,6 @@ import ../state/line
 import ../state/timbre
 import ./geometry { Point, across, down, on_ground }
 
-const segments = 64
-
 pub view Arcs() {
   live all = bonds.among(line.board, timbre.curve).filter(bond => bond.interval() > 0)
 
@@ -47,6 +45,9 @@ fn is_in_focus(bond: Bond) -> Bool {
 
 fn path_of(bond: Bond) -> Text {
   tooth = if bond.is_locked { 0 } else { (bond.harshness * 22.0).to_int_clamped(2, 22) }
+
+  // The teeth stay about the same size, however long the arc is.
+  segments = 24 + bond.interval() / 30 * 2
   var path = "M"
   for step in 0..=segments {
     point = along(bond, F64(step) / F64(segments))

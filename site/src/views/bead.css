@@ -6,7 +6,8 @@
   place-items: center;
   width: 46px;
   height: 46px;
-  translate: -50% -50%;
+  translate: -50% calc(-50% - var(--beneath) * 26px);
+  transition: translate 0.15s;
   border-radius: 50%;
   cursor: grab;
 }
@@ -44,4 +45,28 @@
   stroke-width: 2;
   opacity: 0.7;
   pointer-events: none;
+}
+
+@media (prefers-reduced-motion: no-preference) {
+  .bead.restless .glass { animation: shudder 0.07s linear infinite alternate }
+
+  .bead.humming::before {
+    content: "";
+    position: absolute;
+    inset: 9px;
+    border: 1.5px solid var(--bead);
+    border-radius: 50%;
+    animation: ripple 2.4s ease-out infinite;
+    pointer-events: none;
+  }
+}
+
+@keyframes shudder {
+  from { translate: calc(-1 * var(--shudder)) 0 }
+  to { translate: var(--shudder) 0 }
+}
+
+@keyframes ripple {
+  from { opacity: 0.7 }
+  to { opacity: 0; scale: 2.6 }
 }

@@ -50,14 +50,37 @@ fn hop(slot: Slot, direction: Int, event: KeyEvent) {
   }
 }
 
+// Beads in unison are piled up so that each can be seen and caught, with the pinned ones beneath.
+fn beads_beneath(slot: Slot, bead: Bead) -> Int {
+  var count = 0
+  for other_slot, found in line.board.slots {
+    if found is some(other)
+        and other.pitch == bead.pitch
+        and (other.hold != :pinned, other_slot) < (bead.hold != :pinned, slot) {
+      count += 1
+    }
+  }
+
+  count
+}
+
+// A bead shudders while it's out of its valley, and more so the higher it is.
+fn shudder_of(slot: Slot, bead: Bead) -> F64 {
+  is_restless = line.listener == slot and not line.landscape.is_valley(bead.pitch)
+  if is_restless { (ground.relief[geometry.x_of(bead.pitch)] * 2.5).round_to(1) } else { 0.0 }
+}
+
 pub view OnRidge(slot: Slot, bead: Bead) {
   live point = on_ground(ground.relief, bead.pitch)
+  live shudder = shudder_of(slot, bead)
 
   <div
     class="bead slot-{slot}"
     class.pinned={bead.hold == :pinned}
     class.held={bead.hold is :held(_)}
     class.listener={line.listener == slot}
+    class.restless={@shudder > 0.0}
+    class.humming={mixer.is_humming}
     id="bead-{slot}"
     role="slider"
     tabindex="0"
@@ -69,6 +92,8 @@ pub view OnRidge(slot: Slot, bead: Bead) {
     aria-readonly={bead.hold == :pinned}
     style.left="{across(@point.x)}%"
     style.top="{down(@point.y)}%"
+    style.--beneath={beads_beneath(slot, bead)}
+    style.--shudder="{@shudder}px"
     on.pointerdown={if event.button == 0 { line.grab(event.id, slot) }}
     on.pointermove={}
     on.dblclick={line.toggle_pin(slot)}

@@ -7,7 +7,7 @@ pub const height = 1000
 
 // The hills leave some sky above them, and the valleys leave some ground below for their labels.
 const summit = 300
-const sea_level = 850
+const sea_level = 820
 
 pub data Point { x: Int, y: Int }
 

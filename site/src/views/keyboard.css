@@ -82,7 +82,7 @@ footer label {
   position: absolute;
   inset: 0;
   background: linear-gradient(transparent 15%, #fff);
-  box-shadow: 0 40px 18px 1px rgb(255 255 255 / 0.25);
+  filter: drop-shadow(0 0 6px #fff);
   opacity: 0;
   transition: opacity 0.5s;
 }
@@ -93,6 +93,7 @@ footer label {
 }
 
 @media (width < 700px) {
+  header button { width: 100% }
   .keys { grid-template-columns: repeat(6, minmax(0, 1fr)); row-gap: 9px }
   .key, .unused { height: 70px; font-size: 0.7rem }
   .key strong { font-size: 0.9rem }

@@ -120,3 +120,16 @@ test "a bead joins the landscape once it's pinned" {
   // This is a fifth above Amber.
   expect valleys(tab).contains("9:4")
 }
+
+test "a bead that rolls into a pinned one sits on top of it, and can be pulled off again" {
+  set_time_limit(120s)
+  tab = open_at_rest()
+  drop_at(tab, 30)
+  expect pitch_of(tab, "Sky") == 0
+  expect tab.bounding_box("Sky bead").y < tab.bounding_box("Pearl bead").y - 20.0
+  grab(tab, "Sky")
+  point_at(tab, 400)
+  tab.pointer_up()
+  wait(2s)
+  expect (pitch_of(tab, "Pearl"), pitch_of(tab, "Sky")) == (0, 386)
+}

@@ -41,6 +41,22 @@ line, path { vector-effect: non-scaling-stroke }
   white-space: nowrap;
 }
 
+.valley.first span { translate: -2px 0 }
+.valley.last span { translate: calc(1px - 100%) 0 }
+
+/* There's no room for labels side by side on a phone, so they're turned to hang. */
+@media (width < 700px) {
+  .valley, .valley:nth-child(even) { bottom: 46px }
+
+  .valley span, .valley.first span, .valley.last span {
+    padding-top: 2px;
+    translate: -50% 0;
+    font-size: 0.68rem;
+    line-height: 1;
+    writing-mode: vertical-rl;
+  }
+}
+
 .ruler {
   position: relative;
   height: 24px;

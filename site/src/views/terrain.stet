@@ -46,7 +46,13 @@ pub view Valleys() {
   <ol aria-label="Valleys">
     for index, at in @valleys key index {
       floor = on_ground(ground.relief, at)
-      <li class="valley" style.left="{across(floor.x)}%" style.top="{down(floor.y)}%">
+      <li
+        class="valley"
+        class.first={floor.x < 40}
+        class.last={floor.x > geometry.width - 40}
+        style.left="{across(floor.x)}%"
+        style.top="{down(floor.y)}%"
+      >
         <span>{pitch.interval_name(at - line.landscape.root)}</span>
       </li>
     }

@@ -5,7 +5,18 @@ import ../rules/pitch
 import ../state/line
 import ./bead { name_of }
 
-pub fn drop_anywhere() { _ = bead.drop(100 + Random.below(pitch.highest - 200)) }
+// A bead that lands this near to another might just roll in with it, which makes no new note.
+const elbow_room = 130
+
+// Six beads can't crowd the whole line, so there's always an open spot.
+pub fn drop_anywhere() {
+  open = List.filled_by(pitch.span + 1, step => pitch.lowest + step).filter(is_open)
+  _ = bead.drop(open[Random.below(open.size)])
+}
+
+fn is_open(at: Int) -> Bool {
+  not line.board.slots.any(found => found is some(each) and (each.pitch - at).abs() < elbow_room)
+}
 
 pub view Tray() {
   <ul aria-label="Beads" tabindex="-1">

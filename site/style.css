@@ -77,6 +77,10 @@ html, body, .page {
   gap: 12px;
 }
 
+@media (700px <= width < 1100px) {
+  .masthead p { display: none }
+}
+
 @media (width < 960px) {
   .page { padding-inline: 10px }
   .masthead { row-gap: 2px }

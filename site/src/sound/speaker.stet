@@ -37,7 +37,8 @@ fn open() {
 action resume(audio: AudioContext) {
   overlap if running
 
-  await audio.resume() catch _ { @is_unavailable = true }
+  // If it won't resume yet, the next gesture tries again.
+  await audio.resume() catch _ {}
 }
 
 task run_synth {

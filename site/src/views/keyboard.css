@@ -27,6 +27,7 @@ footer label {
   display: grid;
   grid-template-columns: repeat(12, minmax(0, 1fr));
   gap: 5px;
+  container-type: inline-size;
   user-select: none;
   -webkit-user-select: none;
 }
@@ -38,7 +39,7 @@ footer label {
   height: 84px;
   padding: 7px 0;
   border-radius: 6px 6px 10px 10px;
-  font-size: 0.75rem;
+  font-size: min(0.75rem, 1.7cqi);
   text-align: center;
   white-space: nowrap;
 }
@@ -58,7 +59,7 @@ footer label {
   transition: translate 0.15s, box-shadow 0.3s;
 }
 
-.key strong { font-size: 1rem }
+.key strong { font-size: min(1rem, 2.2cqi) }
 
 .key.down {
   translate: 0 3px;
@@ -97,4 +98,9 @@ footer label {
   .keys { grid-template-columns: repeat(6, minmax(0, 1fr)); row-gap: 9px }
   .key, .unused { height: 70px; font-size: 0.7rem }
   .key strong { font-size: 0.9rem }
+}
+
+@media (height < 760px) {
+  section { gap: 7px; padding-block: 8px 4px }
+  .key, .unused { height: 66px; padding: 3px 0 }
 }

@@ -44,11 +44,21 @@ pub fn key_up(event: KeyEvent) {
 
 pub fn capture() {
   if keys.capture() {
-    mixer.wake()
-    keys.run_up()
+    play_through()
   } else {
     toasts.show("There are no valleys to capture. Pin a bead, and it will make some.")
   }
+}
+
+fn play_through() {
+  mixer.wake()
+  keys.run_up()
+}
+
+// Enter or Space on a key's button clicks it with no pointer, so there's nothing to hold it down.
+fn tap(key: Int) {
+  mixer.wake()
+  keys.ring(key)
 }
 
 pub view Keyboard() {
@@ -89,7 +99,7 @@ view Key(index: Int, at: Pitch, root: Pitch) {
     on.pointerdown={if event.button == 0 { keys.press(:pointer(event.id), index) }}
     on.pointerup={keys.release(:pointer(event.id))}
     on.pointerleave={keys.release(:pointer(event.id))}
-    on.click={if event.click_count == 0 { keys.ring(index) }}
+    on.click={if event.click_count == 0 { tap(index) }}
   >
     <span class="letter">{@letter}</span>
     <strong>{pitch.interval_name(at - root)}</strong>
@@ -99,7 +109,7 @@ view Key(index: Int, at: Pitch, root: Pitch) {
 
 view Options() {
   <footer>
-    <button class="ghost small" disabled={keys.captured is none} on.click={keys.run_up()}>
+    <button class="ghost small" disabled={keys.captured is none} on.click={play_through()}>
       <Icon name={icons.play}/>"Play it through"
     </button>
     <label>

@@ -137,3 +137,11 @@ test "a saved scale that isn't in rising order is ignored" {
   tab.reload()
   expect intervals(tab) == "" and tab.is_disabled("Play it through")
 }
+
+test "a saved scale can be played straight after a reload, with only the keyboard" {
+  tab = open_with_scale("Flute")
+  tab.reload()
+  wait(2s)
+  tab.press_in("Key R, C5", "enter")
+  expect pitches_heard() == [0, 702, 1200]
+}

@@ -37,3 +37,7 @@ p {
 .rail { stroke: var(--bead); opacity: 0.2 }
 .rung { fill: var(--bead) }
 .meeting { stroke: currentColor; stroke-width: 2; opacity: 0.75 }
+
+@media (width >= 960px) and (height < 760px) {
+  p { display: none }
+}

@@ -39,3 +39,7 @@
   .caption { inset-inline: 12px; gap: 10px }
   .hint { font-size: 0.85rem }
 }
+
+@media (width >= 960px) and (height < 760px) {
+  .stage { min-height: 300px }
+}

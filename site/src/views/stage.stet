@@ -35,7 +35,7 @@ fn drag(event: PointerEvent) {
 pub view Stage() {
   <section class="panel frame" aria-label="Pitch line">
     <div
-      class="stage slot-{line.listener else -1}"
+      class={if line.listener is some(slot) { "stage slot-{slot}" } else { "stage" }}
       tabindex="-1"
       on.pointerdown={drop_under(event)}
       on.pointermove={drag(event)}

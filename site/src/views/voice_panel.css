@@ -111,3 +111,8 @@ legend {
   grid-column: 1 / -1;
   width: 100%;
 }
+
+@media (width >= 960px) and (height < 760px) {
+  section { gap: 7px; padding-block: 10px }
+  .drawbar input { min-height: 70px }
+}

@@ -64,7 +64,6 @@ pub proof fn total_follows_felt(
   if count == 0 { return }
   last = count - 1
   total_follows_felt(before, after, curve, moved, from, to, last)
-  felt_after_move(before, after, curve, moved, from, to, from, last)
   felt_after_move(before, after, curve, moved, from, to, to, last)
   if before[last] is some(bead) {
     felt_after_move(before, after, curve, moved, from, to, bead.pitch, last)

@@ -139,8 +139,7 @@ pub fn Board.settle(edit self, curve: Curve) -> Bool {
 
   var has_moved = false
   for slot in 0..slot_count {
-    invariant every done in 0..slot { has_rolled(old @slots[done], @slots[done]) }
-    invariant every later in slot..slot_count { @slots[later] == old @slots[later] }
+    // Either the total has already fallen, or every bead so far was at rest.
     invariant if has_moved { @roughness(curve) < old @roughness(curve) }
     invariant if not has_moved {
       identical(self, old self) and every done in 0..slot { @is_at_rest(curve, done) }

@@ -27,6 +27,12 @@ pub fn Scale.capture(landscape: Landscape, voice: Voice) -> Scale? {
     every at in scale.pitches { landscape.has_valley_at(at) }
   }
 
+  claim if result is some(scale) {
+    every at: Pitch {
+      if landscape.has_valley_at(at) { is_covered(scale.pitches, at) }
+    }
+  }
+
   pitches = playable_valleys(landscape)
   if pitches.is_empty() { return none }
   Scale { pitches, root: landscape.root, voice }
@@ -46,6 +52,7 @@ pub fn playable_valleys(landscape: Landscape) -> List<Pitch> {
   deepest_first = landscape.valleys().sorted_by(at => -landscape.depth(at))
   var chosen = List<Pitch>()
   for index, valley in deepest_first {
+    // Each valley goes into its place in the order, and never costs an earlier one its key.
     invariant is_spaced(chosen)
     invariant every at in deepest_first[..index] { is_covered(chosen, at) }
 

@@ -133,3 +133,13 @@ test "a bead that rolls into a pinned one sits on top of it, and can be pulled o
   wait(2s)
   expect (pitch_of(tab, "Pearl"), pitch_of(tab, "Sky")) == (0, 386)
 }
+
+test "leaving the window in the middle of a drag lets the bead go" {
+  tab = open_at_rest()
+  grab(tab, "Amber")
+  point_at(tab, 1150)
+  tab.hide()
+  tab.show()
+  wait(1s)
+  expect pitch_of(tab, "Amber") == 1200
+}

@@ -91,10 +91,10 @@ def expect_to_hear(tab, expected):
     wait_for(f"peaks at {expected} Hz", lambda: tab.evaluate("peaks()"), is_right)
 
 
-def listen(tab):
+def listen(tab, port):
     tab.call("Page.enable")
     tab.call("Page.addScriptToEvaluateOnNewDocument", source=WIRETAP)
-    tab.call("Page.navigate", url=f"{os.environ['URL']}/?beads=p0_660&voice=flute")
+    tab.call("Page.navigate", url=f"http://127.0.0.1:{port}/?beads=p0_660&voice=flute")
     wait_for("beads", lambda: tab.evaluate("document.querySelectorAll('.bead').length"), bool)
 
     # A flute has three harmonics. Middle C's third and the fifth's second are both at 785 Hz.
@@ -112,12 +112,12 @@ def main():
         return
 
     files = functools.partial(http.server.SimpleHTTPRequestHandler, directory=os.environ["SITE"])
-    server = http.server.ThreadingHTTPServer(("127.0.0.1", int(os.environ["PORT"])), files)
+    server = http.server.ThreadingHTTPServer(("127.0.0.1", 0), files)
     threading.Thread(target=server.serve_forever, daemon=True).start()
     with tempfile.TemporaryDirectory(ignore_cleanup_errors=True) as profile:
         tab = Chromium(program, profile)
         try:
-            listen(tab)
+            listen(tab, server.server_port)
         finally:
             tab.close()
 

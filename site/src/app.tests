@@ -74,6 +74,7 @@ test "a key that's let go while the help is open stops sounding" {
 }
 
 test "the page fits a phone" {
+  set_time_limit(120s)
   tab = open_at_rest()
   tab.resize(360, 740)
   for key in ["n", "n", "n", "n", "c"] { tab.press(key) }

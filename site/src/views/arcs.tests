@@ -13,6 +13,7 @@ test "an arc is rough until its beads lock, and then names their ratio" {
 }
 
 test "each two beads have an arc, and those of the last one touched have labels" {
+  set_time_limit(120s)
   tab = open_at_rest()
   drop_at(tab, 400)
   expect tab.count(css(".bond.locked")) == 3

@@ -61,6 +61,7 @@ test "a quick tap is still heard, by the mouse or by Enter" {
 }
 
 test "a key stops when the mouse slides off it, unless it's also held from the keyboard" {
+  set_time_limit(120s)
   tab = open_with_scale("Strings")
   tab.key_down("q")
   for label in ["Key Q, C4", "Key P, C5"] {

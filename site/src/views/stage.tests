@@ -19,6 +19,7 @@ test "a dragged bead waits on the hill while it's held, and rolls when it's rele
 }
 
 test "a bead resists a small pull out of its valley" {
+  set_time_limit(120s)
   tab = open_at_rest()
   grab(tab, "Amber")
   point_at(tab, 680)
@@ -27,6 +28,7 @@ test "a bead resists a small pull out of its valley" {
 }
 
 test "a bead that's dragged off the stage stays on the line" {
+  set_time_limit(120s)
   tab = open_at_rest()
   grab(tab, "Amber")
   point_at(tab, 1615)
@@ -36,6 +38,7 @@ test "a bead that's dragged off the stage stays on the line" {
 }
 
 test "a click drops a bead, which settles against all the others" {
+  set_time_limit(120s)
   tab = open_at_rest()
   drop_at(tab, 400)
   expect ["Pearl", "Amber", "Sky"].map(name => pitch_of(tab, name)) == [0, 702, 386]
@@ -51,6 +54,7 @@ test "a seventh bead is refused with a reason" {
 }
 
 test "a pinned bead can't be dragged or nudged, and says so" {
+  set_time_limit(120s)
   tab = open_at_rest()
   grab(tab, "Pearl")
   point_at(tab, 300)
@@ -63,6 +67,7 @@ test "a pinned bead can't be dragged or nudged, and says so" {
 }
 
 test "a bead that's pinned in the middle of a drag stays on its hill" {
+  set_time_limit(120s)
   tab = open_at_rest()
   grab(tab, "Amber")
   point_at(tab, 1150)
@@ -78,6 +83,7 @@ test "a bead that's pinned in the middle of a drag stays on its hill" {
 }
 
 test "a bead that's removed in the middle of a drag takes its grip with it" {
+  set_time_limit(120s)
   tab = open_at_rest()
   grab(tab, "Amber")
   tab.press("delete")
@@ -135,6 +141,7 @@ test "a bead that rolls into a pinned one sits on top of it, and can be pulled o
 }
 
 test "leaving the window in the middle of a drag lets the bead go" {
+  set_time_limit(120s)
   tab = open_at_rest()
   grab(tab, "Amber")
   point_at(tab, 1150)

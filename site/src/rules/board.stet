@@ -23,12 +23,19 @@ spec fn keeps_pins(before: Slots, after: Slots) -> Bool {
   }
 }
 
+// Every bead is still there, at the same pitch, and no other has appeared.
+spec fn keeps_pitches(before: Slots, after: Slots) -> Bool {
+  every slot in 0..slot_count { after[slot]?.pitch == before[slot]?.pitch }
+}
+
 // Returns the new bead's slot, or none if the line is full.
 pub fn Board.add(edit self, bead: Bead) -> Slot? {
   claim keeps_pins(old @slots, @slots)
   claim (result is none) == (every slot in 0..slot_count { old @slots[slot] is not none })
   claim if result is some(slot) {
-    @slots[slot] == bead and changes_only(slot, old @slots, @slots)
+    old @slots[slot] is none and @slots[slot] == bead and changes_only(slot, old @slots, @slots)
+  } else {
+    @slots == old @slots
   }
 
   for slot in 0..slot_count {
@@ -49,7 +56,10 @@ pub fn Board.remove(edit self, slot: Slot) {
 
 // Pins a bead where it is, even if it's being held, or else frees one that was pinned.
 pub fn Board.toggle_pin(edit self, slot: Slot) {
-  claim @slots[slot]?.pitch == old @slots[slot]?.pitch and changes_only(slot, old @slots, @slots)
+  claim keeps_pitches(old @slots, @slots) and changes_only(slot, old @slots, @slots)
+  claim if old @slots[slot] is some(bead) {
+    @slots[slot]?.hold == if bead.hold == :pinned { Hold.loose } else { Hold.pinned }
+  }
 
   if edit @slots[slot] is some(bead) {
     bead.hold = if bead.hold == :pinned { :loose } else { :pinned }
@@ -59,19 +69,33 @@ pub fn Board.toggle_pin(edit self, slot: Slot) {
 // Takes hold of a bead, or moves the hand that holds it. A pinned bead can't be held.
 pub fn Board.pull(edit self, slot: Slot, hand: Pitch) {
   claim keeps_pins(old @slots, @slots)
+  claim keeps_pitches(old @slots, @slots) and changes_only(slot, old @slots, @slots)
+  claim if old @slots[slot] is some(bead) and bead.hold != :pinned {
+    @slots[slot]?.hold == Hold.held(hand)
+  }
 
   if edit @slots[slot] is some(bead) and bead.hold != :pinned { bead.hold = :held(hand) }
 }
 
+// Lets go of a bead where it is, which may be short of the hand.
 pub fn Board.release(edit self, slot: Slot) {
   claim keeps_pins(old @slots, @slots)
+  claim keeps_pitches(old @slots, @slots) and changes_only(slot, old @slots, @slots)
+  claim if old @slots[slot] is some(bead) and bead.hold != :pinned {
+    @slots[slot]?.hold == Hold.loose
+  }
 
   if edit @slots[slot] is some(bead) and bead.hold is :held(_) { bead.hold = :loose }
 }
 
 // Puts a bead straight down at another pitch, unless it's pinned.
 pub fn Board.place(edit self, slot: Slot, at: Pitch) {
-  claim keeps_pins(old @slots, @slots)
+  claim keeps_pins(old @slots, @slots) and changes_only(slot, old @slots, @slots)
+  claim if old @slots[slot] is some(bead) and bead.hold != :pinned {
+    @slots[slot] == Bead { pitch: at, hold: bead.hold }
+  } else {
+    @slots == old @slots
+  }
 
   if edit @slots[slot] is some(bead) and bead.hold != :pinned { bead.pitch = at }
 }
@@ -82,8 +106,24 @@ pub fn Board.follow_hand(edit self, curve: Curve, slot: Slot) {
   claim keeps_pins(old @slots, @slots) and changes_only(slot, old @slots, @slots)
   claim if old @slots[slot] is some(Bead { pitch: from, hold: :held(hand) }) {
     @slots[slot] is some(bead)
+      and bead.hold == :held(hand)
       and min(from, hand) <= bead.pitch <= max(from, hand)
       and (hand - bead.pitch).abs() <= longest_tether
+  } else {
+    @slots == old @slots
+  }
+
+  // Only a climb can keep it from the hand.
+  claim if @slots[slot] is some(Bead { pitch: stop, hold: :held(hand) }) and stop != hand {
+    (old self).climb(curve, slot, stop, hand) > 0
+  }
+
+  // It resists: a hand that's near can't pull it up a firm climb.
+  claim if old @slots[slot] is some(Bead { pitch: from, hold: :held(hand) }) {
+    if (hand - from).abs() <= longest_tether / 2
+        and (old self).climb(curve, slot, from, hand) >= firm_climb {
+      @slots == old @slots
+    }
   }
 
   some(Bead { pitch: from, hold: :held(hand) }) = @slots[slot] else return
@@ -96,6 +136,12 @@ pub fn Board.follow_hand(edit self, curve: Curve, slot: Slot) {
   }
 
   @place(slot, at)
+}
+
+// How much rougher a bead would feel a cent nearer to the hand.
+spec fn Board.climb(self, curve: Curve, slot: Slot, from: Pitch, hand: Pitch) -> Int {
+  next: Pitch = if hand > from { from + 1 } else if hand < from { from - 1 } else { from }
+  @felt_at(curve, next, slot) - @felt_at(curve, from, slot)
 }
 
 fn tether_for(climb: Int) -> Int {

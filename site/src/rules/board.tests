@@ -84,6 +84,13 @@ test "a held bead clings to its valley until the hand is far enough away" {
   expect 640 < pitches(board)[1] < 702
 }
 
+test "a bead that's let go while it clings to its valley stays there" {
+  var board = board_of([pinned(0), Bead { pitch: 702 }])
+  drag(edit board, Curve.of(Voice.of(:strings)), [680])
+  board.release(1)
+  expect board.slots[1] == Bead { pitch: 702, hold: :loose }
+}
+
 test "a held bead slides downhill all the way to the hand, and waits there until it's released" {
   curve = Curve.of(Voice.of(:strings))
   var board = board_of([pinned(0), Bead { pitch: 660 }])

@@ -14,9 +14,38 @@ pub type Slots = [Bead?; 6]
 
 type Count = Int where 0 <= it <= slot_count
 
+// The roughness between a tone and whatever is in a slot.
+spec fn against(curve: Curve, at: Pitch, found: Bead?) -> Int {
+  if found is some(bead) { curve.between(at, bead.pitch) } else { 0 }
+}
+
+// What `felt` has to come to: every bead counts once, except the listener.
+pub spec fn sum_of_others(
+  slots: Slots,
+  curve: Curve,
+  at: Pitch,
+  listener: Slot?,
+  count: Count,
+) -> Int {
+  range_list(0, count)
+    .sum(other => if listener == other { 0 } else { against(curve, at, slots[other]) })
+}
+
+// What `total` has to come to: every pair counts once, and no bead is paired with itself.
+pub spec fn sum_of_pairs(slots: Slots, curve: Curve, count: Count) -> Int {
+  range_list(0, count)
+    .sum(second => range_list(0, second).sum(first => of_pair(curve, slots[first], slots[second])))
+}
+
+spec fn of_pair(curve: Curve, first: Bead?, second: Bead?) -> Int {
+  (some(one), some(other)) = (first, second) else return 0
+  curve.between(one.pitch, other.pitch)
+}
+
 // The roughness between a tone at this pitch and the beads in the first `count` slots, leaving out
 // the listener.
 pub fn felt(slots: Slots, curve: Curve, at: Pitch, listener: Slot?, count: Count) -> Int {
+  claim result == sum_of_others(slots, curve, at, listener, count)
   decreases count
 
   if count == 0 { return 0 }
@@ -28,6 +57,7 @@ pub fn felt(slots: Slots, curve: Curve, at: Pitch, listener: Slot?, count: Count
 
 // The roughness of every pair among the beads in the first `count` slots.
 pub fn total(slots: Slots, curve: Curve, count: Count) -> Int {
+  claim result == sum_of_pairs(slots, curve, count)
   decreases count
 
   if count == 0 { return 0 }

@@ -149,10 +149,16 @@ fn tether_for(climb: Int) -> Int {
 }
 
 // The roughness of every pair of beads, added up.
-pub fn Board.roughness(self, curve: Curve) -> Int { beads.total(@slots, curve, slot_count) }
+pub fn Board.roughness(self, curve: Curve) -> Int {
+  claim result == beads.sum_of_pairs(@slots, curve, slot_count)
+
+  beads.total(@slots, curve, slot_count)
+}
 
 // The roughness between a tone at this pitch and every bead except the listener.
 pub fn Board.felt_at(self, curve: Curve, at: Pitch, listener: Slot?) -> Int {
+  claim result == beads.sum_of_others(@slots, curve, at, listener, slot_count)
+
   beads.felt(@slots, curve, at, listener, slot_count)
 }
 

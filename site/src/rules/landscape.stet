@@ -25,6 +25,25 @@ pub fn Landscape.of(board: Board, curve: Curve, listener: Slot?) -> Landscape {
   }
 }
 
+// When one bead moves, the total changes by just the difference in the height of its landscape.
+pub proof fn agrees_with_total(
+  before: Board,
+  after: Board,
+  curve: Curve,
+  moved: Slot,
+  from: Pitch,
+  to: Pitch,
+) {
+  require beads.changes_only(moved, before.slots, after.slots)
+  require before.slots[moved]?.pitch == from, after.slots[moved]?.pitch == to
+
+  spec landscape = Landscape.of(before, curve, moved)
+  claim after.roughness(curve) - before.roughness(curve)
+    == landscape.height(to) - landscape.height(from)
+
+  beads.total_follows_felt(before.slots, after.slots, curve, moved, from, to, beads.slot_count)
+}
+
 fn root_of(board: Board, listener: Slot?) -> Pitch {
   var shaping = List<Pitch>()
   for slot, found in board.slots {

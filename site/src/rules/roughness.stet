@@ -18,6 +18,13 @@ pub fn Curve.of(voice: Voice) -> Curve {
 
 pub fn Curve.between(self, one: Pitch, other: Pitch) -> Int { @by_cents[(one - other).abs()] }
 
+// Two tones are as rough as the interval between them, whichever is higher and wherever they are.
+pub proof fn goes_by_interval(curve: Curve, one: Pitch, other: Pitch) {
+  require one <= other
+  claim curve.between(one, other) == curve.by_cents[other - one]
+  claim curve.between(other, one) == curve.between(one, other)
+}
+
 pub fn Curve.roughest(self) -> Int { @by_cents.max() else 0 }
 
 // Whether the interval would be rougher if it were a cent wider, or a cent narrower.

@@ -15,6 +15,7 @@ pub type Landscape {
 // What the listener feels from the other beads. With no listener, it's what a new bead would feel.
 pub fn Landscape.of(board: Board, curve: Curve, listener: Slot?) -> Landscape {
   claim every at: Pitch { result.height(at) == board.felt_at(curve, at, listener) }
+  claim is_root(result.root, board, listener)
 
   Landscape {
     heights: List.filled_by(
@@ -42,6 +43,14 @@ pub proof fn agrees_with_total(
     == landscape.height(to) - landscape.height(from)
 
   beads.total_follows_felt(before.slots, after.slots, curve, moved, from, to, beads.slot_count)
+}
+
+// The pitch of the lowest bead besides the listener, or middle C if there's no such bead.
+spec fn is_root(root: Pitch, board: Board, listener: Slot?) -> Bool {
+  if every slot: Slot { slot == listener or board.slots[slot] is none } { return root == 0 }
+  (any slot: Slot { slot != listener and board.slots[slot]?.pitch == root }) and every slot: Slot {
+    if slot != listener and board.slots[slot] is some(bead) { root <= bead.pitch }
+  }
 }
 
 fn root_of(board: Board, listener: Slot?) -> Pitch {

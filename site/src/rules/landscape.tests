@@ -41,3 +41,26 @@ test "a bead digs no valley in its own landscape, and isn't its root" {
   expect own.root == 100 and own.valleys().has(802) and not own.valleys().has(-90)
   expect newcomers.root == -90 and newcomers.valleys().has(-90)
 }
+
+// Raises water in a valley a step at a time, until it reaches lower ground or an end of the line.
+fn depth_by_flooding(heights: [Int], valley: Int) -> Int {
+  var level = heights[valley], left = valley, right = valley
+  loop {
+    while left > 0 and heights[left - 1] <= level { left -= 1 }
+    while right < heights.size - 1 and heights[right + 1] <= level { right += 1 }
+    finds_lower = heights[left..=right].any(height => height < heights[valley])
+    if finds_lower or left == 0 or right == heights.size - 1 { return level - heights[valley] }
+    level += 1
+  }
+}
+
+// With so few heights, there are many ties and flat floors.
+type Height = Int where 0 <= it <= 5
+
+test "a valley's depth is how far water rises in it" (first: Height, rest: List<Height>) {
+  heights = [Int(first)] + rest.map(height => Int(height))
+  landscape = landscape_from(heights)
+  for at in landscape.valleys() {
+    expect landscape.depth(at) == depth_by_flooding(heights, at - pitch.lowest)
+  }
+}

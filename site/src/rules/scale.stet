@@ -29,8 +29,15 @@ pub fn Scale.capture(landscape: Landscape, voice: Voice) -> Scale? {
 
   claim if result is some(scale) {
     every at: Pitch {
-      if landscape.has_valley_at(at) { is_covered(scale.pitches, at) }
+      if landscape.has_valley_at(at) { is_covered(landscape, scale.pitches, at) }
     }
+  }
+
+  // The keys get just the valleys that are labeled, with the same names and in the same voice.
+  claim if result is some(scale) {
+    scale.pitches == playable_valleys(landscape)
+      and scale.root == landscape.root
+      and scale.voice == voice
   }
 
   pitches = playable_valleys(landscape)
@@ -44,9 +51,8 @@ pub fn playable_valleys(landscape: Landscape) -> List<Pitch> {
   claim is_spaced(result)
   claim every at in result { landscape.has_valley_at(at) }
 
-  // A valley is left out only if the keys have run out, or if another that's close by has one.
   claim every at: Pitch {
-    if landscape.has_valley_at(at) { is_covered(result, at) }
+    if landscape.has_valley_at(at) { is_covered(landscape, result, at) }
   }
 
   deepest_first = landscape.valleys().sorted_by(at => -landscape.depth(at))
@@ -54,7 +60,10 @@ pub fn playable_valleys(landscape: Landscape) -> List<Pitch> {
   for index, valley in deepest_first {
     // Each valley goes into its place in the order, and never costs an earlier one its key.
     invariant is_spaced(chosen)
-    invariant every at in deepest_first[..index] { is_covered(chosen, at) }
+    invariant every at in deepest_first[..index] { is_covered(landscape, chosen, at) }
+    invariant every at in chosen {
+      every later in deepest_first[index..] { landscape.depth(at) >= landscape.depth(later) }
+    }
 
     if has_room(chosen, valley) {
       chosen.insert(chosen.find_where(at => at > valley) else chosen.size, valley)
@@ -68,8 +77,14 @@ spec fn is_spaced(pitches: [Pitch]) -> Bool {
   every key in 1..pitches.size { pitches[key] - pitches[key - 1] >= least_step }
 }
 
-spec fn is_covered(chosen: [Pitch], valley: Pitch) -> Bool {
-  chosen.size == key_count or any at in chosen { at - least_step < valley < at + least_step }
+// A valley has a key, or else it gave way to others that are at least as deep: either to one that's
+// close by, or to enough of them to take every key.
+spec fn is_covered(landscape: Landscape, chosen: [Pitch], valley: Pitch) -> Bool {
+  depth = landscape.depth(valley)
+  (chosen.size == key_count and every at in chosen { landscape.depth(at) >= depth })
+    or any at in chosen {
+      at - least_step < valley < at + least_step and landscape.depth(at) >= depth
+    }
 }
 
 fn has_room(chosen: [Pitch], valley: Pitch) -> Bool {

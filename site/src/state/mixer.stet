@@ -1,4 +1,6 @@
 // Decides what can be heard.
+import ../rules/scale { Scale }
+import ../rules/voice { Voice }
 import ../sound/speaker { Speaker }
 import ../sound/synth { Tone }
 import ./keys
@@ -51,10 +53,23 @@ fn bead_tones() -> List<Tone> {
 
 fn key_tones() -> List<Tone> {
   captured = keys.captured else return []
-  voice = if @keys_follow_voice { timbre.voice } else { captured.voice }
+  down = List.filled_by(scale.key_count, key => key).filter(key => keys.is_down(key))
+  tones_of(captured, if @keys_follow_voice { timbre.voice } else { captured.voice }, down)
+}
+
+fn tones_of(captured: Scale, voice: Voice, down: [Int]) -> List<Tone> {
+  // Each key that's down plays its own note of the scale, and nothing else is played.
+  claim every key, at in captured.pitches {
+    if down.has(key) { any tone in result { tone.source == :key(key) and tone.pitch == at } }
+  }
+
+  claim every tone in result {
+    tone.source is :key(key) and down.has(key) and captured.pitches.get(key) == tone.pitch
+  }
+
   var played = List<Tone>()
   for key, at in captured.pitches {
-    if not keys.is_down(key) { continue }
+    if not down.has(key) { continue }
     played.push(Tone {
       source: :key(key),
       pitch: at,

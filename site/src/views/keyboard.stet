@@ -23,14 +23,27 @@ table Cap | code: Str      | letter: Str {
   right   | "BracketRight" | "]"
 }
 
-fn key_of(event: KeyEvent) -> Int? { Cap.all.find_where(cap => cap.code == event.code) }
+// There's a cap to draw and to play for each note that a scale can have, and no two look alike.
+claim Cap.all.size == scale.key_count
+
+claim every one: Cap {
+  every other: Cap { one == other or one.letter != other.letter }
+}
+
+fn key_of(code: Str) -> Int? {
+  // Every note has a key of its own on the computer's keyboard, and no other key plays it.
+  claim every key in 0..scale.key_count { (result == key) == (Cap.all[key].code == code) }
+  claim if result is some(key) { 0 <= key < scale.key_count }
+
+  Cap.all.find_where(cap => cap.code == code)
+}
 
 // Returns whether the key was one of the scale's.
 pub fn key_down(event: KeyEvent) -> Bool {
   // A Mac doesn't report the keys that are let go while Command is down.
   if event.meta { keys.release_all() }
   if event.ctrl or event.meta or event.alt { return false }
-  key = key_of(event) else return false
+  key = key_of(event.code) else return false
   event.prevent_default()
   if event.repeat { return true }
   mixer.wake()
@@ -39,7 +52,7 @@ pub fn key_down(event: KeyEvent) -> Bool {
 }
 
 pub fn key_up(event: KeyEvent) {
-  if key_of(event) is some(key) { keys.release(:typing(key)) }
+  if key_of(event.code) is some(key) { keys.release(:typing(key)) }
 }
 
 pub fn capture() {

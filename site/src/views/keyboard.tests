@@ -49,6 +49,21 @@ test "the top row of letters plays chords, for as long as they're held" {
   expect pitches_heard() == [0, 702, 1586]
 }
 
+test "every note of a full scale is drawn, and is played by its letter and by its button" {
+  tab = open_with_scale("Strings")
+  notes = [0, 267, 316, 386, 498, 583, 702, 884, 969, 1200, 1467, 1586]
+  letters: List<Text> = ["Q", "W", "E", "R", "T", "Y", "U", "I", "O", "P", "[", "]"]
+  expect notes.size == scale.key_count and tab.texts(css(".key .letter")) == letters
+  for key, note in notes {
+    tab.press(letters[key].lower_ascii())
+    expect pitches_heard() == [note]
+    wait(1s)
+    tab.click(css(".key:nth-child({key + 1})"))
+    expect pitches_heard() == [note]
+    wait(1s)
+  }
+}
+
 test "a quick tap is still heard, by the mouse or by Enter" {
   tab = open_with_scale("Strings")
   tab.click("Key R, E4 −14")

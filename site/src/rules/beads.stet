@@ -71,6 +71,18 @@ pub spec fn changes_only(changed: Slot, before: Slots, after: Slots) -> Bool {
   every slot in 0..slot_count { slot == changed or after[slot] == before[slot] }
 }
 
+// Every bead that was pinned is still there, pinned at the same pitch.
+pub spec fn keeps_pins(before: Slots, after: Slots) -> Bool {
+  every slot in 0..slot_count {
+    if before[slot]?.hold == Hold.pinned { after[slot] == before[slot] }
+  }
+}
+
+// Every bead is still there, at the same pitch, and no other has appeared.
+pub spec fn keeps_pitches(before: Slots, after: Slots) -> Bool {
+  every slot in 0..slot_count { after[slot]?.pitch == before[slot]?.pitch }
+}
+
 // When one bead moves, the total changes by just as much as what that bead feels. So a bead that
 // goes down its own landscape takes the total down with it.
 pub proof fn total_follows_felt(

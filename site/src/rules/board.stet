@@ -1,5 +1,5 @@
 // The beads on the pitch line, and the only ways that they can move.
-import ./beads { Bead, Hold, Slot, Slots, changes_only, slot_count }
+import ./beads { Bead, Hold, Slot, Slots, changes_only, keeps_pins, keeps_pitches, slot_count }
 import ./pitch { Pitch }
 import ./roughness { Curve }
 
@@ -15,18 +15,6 @@ pub type Board { pub readonly slots: Slots = [none; 6] }
 pub fn Board.new() -> Board { Board {} }
 
 pub fn Board.is_pinned(self, slot: Slot) -> Bool { @slots[slot]?.hold == Hold.pinned }
-
-// Every bead that was pinned is still there, pinned at the same pitch.
-spec fn keeps_pins(before: Slots, after: Slots) -> Bool {
-  every slot in 0..slot_count {
-    if before[slot]?.hold == Hold.pinned { after[slot] == before[slot] }
-  }
-}
-
-// Every bead is still there, at the same pitch, and no other has appeared.
-spec fn keeps_pitches(before: Slots, after: Slots) -> Bool {
-  every slot in 0..slot_count { after[slot]?.pitch == before[slot]?.pitch }
-}
 
 // Returns the new bead's slot, or none if the line is full.
 pub fn Board.add(edit self, bead: Bead) -> Slot? {

@@ -1,7 +1,8 @@
-// The beads on the pitch line, and the time in which they roll.
+// The beads on the pitch line, and the time in which they roll. Only this file can change the
+// board, so each function here that does says what becomes of every bead.
 import router
-import ../rules/beads { Bead, Hold, Slot }
-import ../rules/board { Board }
+import ../rules/beads { Bead, Hold, Slot, changes_only, keeps_pins, keeps_pitches }
+import ../rules/board { Board, longest_tether }
 import ../rules/landscape { Landscape }
 import ../rules/pitch { Pitch }
 import ../rules/scene
@@ -26,6 +27,16 @@ pub var has_been_moved = false
 
 // By the pointer's id, since each finger can hold a bead.
 pub var grips = Map<Int, Grip>()
+
+// A bead that was held with no pointer on it would never roll again.
+tested claim every slot, found in @board.slots {
+  fingers = @grips.count((_, grip) => grip.slot == slot)
+  match found?.hold {
+    some(:held(_)) => fingers == 1
+    some(:pinned) => fingers <= 1
+    else => fingers == 0
+  }
+}
 
 // The landscape is the one that this bead feels. A pinned bead feels nothing, so while there's no
 // listener it's the one that a new bead would feel.
@@ -56,22 +67,37 @@ fn opening_board() -> Board {
 
 // Returns none if the line is full.
 pub fn drop(at: Pitch) -> Slot? {
+  claim keeps_pins(old @board.slots, @board.slots)
+  claim if result is some(slot) {
+    @board.slots[slot] == Bead { pitch: at } and changes_only(slot, old @board.slots, @board.slots)
+  } else {
+    @board.slots == old @board.slots and every bead in @board.slots { bead is not none }
+  }
+
   slot = try @board.add(Bead { pitch: at })
   @last_touched = slot
   slot
 }
 
 pub fn touch(slot: Slot) {
+  claim @board.slots == old @board.slots
+
   if not @board.is_pinned(slot) { @last_touched = slot }
 }
 
 pub fn remove(slot: Slot) {
+  claim @board.slots[slot] is none and changes_only(slot, old @board.slots, @board.slots)
+
   let_go_of(slot)
   @board.remove(slot)
   if @last_touched == slot { @last_touched = none }
 }
 
 pub fn toggle_pin(slot: Slot) {
+  claim keeps_pitches(old @board.slots, @board.slots)
+  claim changes_only(slot, old @board.slots, @board.slots)
+  claim if @board.slots[slot] is not none { @board.is_pinned(slot) != old @board.is_pinned(slot) }
+
   let_go_of(slot)
   @board.toggle_pin(slot)
   touch(slot)
@@ -79,6 +105,9 @@ pub fn toggle_pin(slot: Slot) {
 
 // Moves a bead to the next valley above it, or below it if the direction is -1.
 pub fn hop(slot: Slot, direction: Int) {
+  claim keeps_pins(old @board.slots, @board.slots)
+  claim changes_only(slot, old @board.slots, @board.slots)
+
   from = @board.slots[slot]?.pitch else return
   valleys = Landscape.of(@board, timbre.curve, slot).valleys()
   nearest = valleys.filter(at => (at - from) * direction > 0).min_by(at => (at - from).abs())
@@ -89,6 +118,9 @@ pub fn hop(slot: Slot, direction: Int) {
 
 // A second pointer on the same bead takes it over.
 pub fn grab(pointer: Int, slot: Slot) {
+  claim keeps_pins(old @board.slots, @board.slots)
+  claim keeps_pitches(old @board.slots, @board.slots)
+
   at = @board.slots[slot]?.pitch else return
   let_go(pointer)
   let_go_of(slot)
@@ -98,6 +130,16 @@ pub fn grab(pointer: Int, slot: Slot) {
 }
 
 pub fn pull(pointer: Int, hand: Pitch, height: F64) {
+  claim keeps_pins(old @board.slots, @board.slots)
+  claim if old @grips.get(pointer)?.slot is some(slot) {
+    changes_only(slot, old @board.slots, @board.slots)
+      and if @board.slots[slot] is some(bead) {
+        bead.hold == :pinned or (hand - bead.pitch).abs() <= longest_tether
+      }
+  } else {
+    @board.slots == old @board.slots
+  }
+
   slot = @grips.get(pointer)?.slot else return
   @grips[pointer] = Grip { slot, height }
   @board.pull(slot, hand)
@@ -106,12 +148,39 @@ pub fn pull(pointer: Int, hand: Pitch, height: F64) {
 }
 
 pub fn let_go(pointer: Int) {
+  claim keeps_pins(old @board.slots, @board.slots)
+  claim keeps_pitches(old @board.slots, @board.slots)
+  claim if old @grips.get(pointer)?.slot is some(slot) {
+    @board.slots[slot]?.hold is not some(:held(_))
+  }
+
   if @grips.swap_remove(pointer) is some(grip) { @board.release(grip.slot) }
 }
 
 fn let_go_of(slot: Slot) {
+  claim keeps_pins(old @board.slots, @board.slots)
+  claim keeps_pitches(old @board.slots, @board.slots)
+
   @grips.retain((_, grip) => grip.slot != slot)
   @board.release(slot)
+}
+
+// Takes one settling step, in the voice that's heard and that the meter reads.
+fn settle() {
+  claim keeps_pins(old @board.slots, @board.slots)
+  claim @board.roughness(timbre.curve) <= old @board.roughness(timbre.curve)
+
+  _ = @board.settle(timbre.curve)
+}
+
+// The slope under a held bead changes as the others roll.
+fn follow_hands() {
+  claim every slot: Slot {
+    (old @board.slots)[slot]?.hold is some(:held(_))
+      or @board.slots[slot] == (old @board.slots)[slot]
+  }
+
+  for _, grip in @grips { @board.follow_hand(timbre.curve, grip.slot) }
 }
 
 // A button that's released over another window may never be reported.
@@ -133,11 +202,10 @@ task roll {
     speed = min(speed + acceleration * seconds, top_speed)
     steps_due += speed * seconds
     while steps_due >= 1.0 {
-      _ = @board.settle(timbre.curve)
+      settle()
       steps_due -= 1.0
     }
 
-    // The slope under a held bead changes as the others roll.
-    for _, grip in @grips { @board.follow_hand(timbre.curve, grip.slot) }
+    follow_hands()
   }
 }

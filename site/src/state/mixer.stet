@@ -60,7 +60,9 @@ fn key_tones() -> List<Tone> {
 fn tones_of(captured: Scale, voice: Voice, down: [Int]) -> List<Tone> {
   // Each key that's down plays its own note of the scale, and nothing else is played.
   claim every key, at in captured.pitches {
-    if down.has(key) { any tone in result { tone.source == :key(key) and tone.pitch == at } }
+    if down.has(key) {
+      any tone in result { tone.source == :key(key) and tone.pitch == at }
+    }
   }
 
   claim every tone in result {

@@ -4,9 +4,12 @@ import site
 import widgets/shortcuts { Command }
 import widgets/toasts
 import widgets/tooltips
+import ./rules/board { Board }
 import ./sound/speaker { Speaker, WebAudio }
 import ./state/keys
+import ./state/line
 import ./state/mixer
+import ./views/bead
 import ./views/help { Help }
 import ./views/keyboard { Keyboard }
 import ./views/ladder { Ladder }
@@ -22,6 +25,18 @@ const config = site.Config { base: "./" }
 
 // The scale is all that's saved, and nothing but a capture can replace it.
 claim never uses Storage.set except [keys.capture]
+
+// Every other change to the board keeps its pins, so these are all the ways to lose one.
+claim never uses Board.new except [line.first_board]
+claim never uses Board.toggle_pin except [line.toggle_pin]
+claim never uses Board.remove except [line.remove]
+
+// Only a bead's own controls can unpin it or remove it.
+claim never uses line.toggle_pin except [bead.OnRidge, tray.PinButton]
+claim never uses line.remove except [bead.press, tray.RemoveButton]
+
+// Apart from rolling, a bead goes somewhere else only by a drag or by its own keys.
+claim never uses Board.place except [Board.follow_hand, bead.press]
 
 type Shortcut = drop | capture | sound | help
 

@@ -21,7 +21,7 @@ const plain_hop = 100
 // A mouse or a finger that's on a bead. `height` is how far down the stage it is, from 0 to 1.
 pub data Grip { slot: Slot, height: F64? = none }
 
-pub var board = linked_board() else opening_board()
+pub var board = first_board()
 var last_touched = last_loose(@board)
 pub var has_been_moved = false
 
@@ -50,6 +50,8 @@ pub live landscape = Landscape.of(@board, timbre.curve, @listener)
 
 pub live is_rolling = @board.can_settle(timbre.curve)
 pub live is_full = @board.slots.all(bead => bead is not none)
+
+fn first_board() -> Board { linked_board() else opening_board() }
 
 fn linked_board() -> Board? { scene.read_beads(try router.query("beads")) }
 

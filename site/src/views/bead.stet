@@ -29,6 +29,12 @@ pub fn say_pinned(slot: Slot) {
 }
 
 fn press(slot: Slot, event: KeyEvent) {
+  claim before line.toggle_pin(_) { event.key == "Enter" or event.key == " " }
+  claim before line.remove(_) { event.key == "Delete" or event.key == "Backspace" }
+  claim before line.hop(hopping, _) {
+    hopping == slot and event.key is "ArrowLeft" | "ArrowDown" | "ArrowRight" | "ArrowUp"
+  }
+
   if event.ctrl or event.meta or event.alt { return }
   match event.key {
     "ArrowLeft" | "ArrowDown" => hop(slot, -1, event)
@@ -71,6 +77,9 @@ fn shudder_of(slot: Slot, bead: Bead) -> F64 {
 }
 
 pub view OnRidge(slot: Slot, bead: Bead) {
+  claim before line.toggle_pin(toggled) { toggled == slot }
+  claim before line.remove(removed) { removed == slot }
+
   live point = on_ground(ground.relief, bead.pitch)
   live shudder = shudder_of(slot, bead)
 

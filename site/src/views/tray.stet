@@ -34,29 +34,39 @@ pub view Tray() {
 }
 
 view Chip(slot: Slot, each: Bead) {
-  live name = name_of(slot)
+  claim before line.toggle_pin(toggled) { toggled == slot }
+  claim before line.remove(removed) { removed == slot }
 
   <li class="chip slot-{slot}" class.listener={line.listener == slot}>
     <div class="reading">
-      <strong>{@name}</strong>
+      <strong>{name_of(slot)}</strong>
       <span>{pitch.note_name(each.pitch)}</span>
     </div>
-    <button
-      class="ghost icon small"
-      aria-label="Pin {@name}"
-      aria-pressed={each.hold == :pinned}
-      data-tip={if each.hold == :pinned { "Unpin" } else { "Pin" }}
-      on.click={line.toggle_pin(slot)}
-    >
-      <Icon name={icons.pin}/>
-    </button>
-    <button
-      class="ghost icon small"
-      aria-label="Remove {@name}"
-      data-tip="Remove"
-      on.click={line.remove(slot)}
-    >
-      <Icon name={icons.x}/>
-    </button>
+    <PinButton slot={slot} is_pinned={each.hold == :pinned}/>
+    <RemoveButton slot={slot}/>
   </li>
+}
+
+// Each button is a view of its own, so that the claims in app.stet can name it.
+view PinButton(slot: Slot, is_pinned: Bool) {
+  <button
+    class="ghost icon small"
+    aria-label="Pin {name_of(slot)}"
+    aria-pressed={is_pinned}
+    data-tip={if is_pinned { "Unpin" } else { "Pin" }}
+    on.click={line.toggle_pin(slot)}
+  >
+    <Icon name={icons.pin}/>
+  </button>
+}
+
+view RemoveButton(slot: Slot) {
+  <button
+    class="ghost icon small"
+    aria-label="Remove {name_of(slot)}"
+    data-tip="Remove"
+    on.click={line.remove(slot)}
+  >
+    <Icon name={icons.x}/>
+  </button>
 }

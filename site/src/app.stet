@@ -24,7 +24,12 @@ with Speaker = WebAudio {}
 const config = site.Config { base: "./" }
 
 // The scale is all that's saved, and nothing but a capture can replace it.
-claim never uses Storage.set except [keys.capture]
+claim never uses Storage.set except [keys.keep]
+claim never uses keys.keep except [keys.capture]
+
+// Only the player captures, with the button or with the shortcut.
+claim never uses keys.capture except [keyboard.CaptureButton, capture_by_shortcut]
+claim before capture_by_shortcut() { shortcuts.Listener.press<Shortcut> returned some(:capture) }
 
 // Every other change to the board keeps its pins, so these are all the ways to lose one.
 claim never uses Board.new except [line.first_board]
@@ -55,11 +60,13 @@ fn key_down(event: KeyEvent) {
   shortcut = @shortcut_listener.press(event, commands) else return
   match shortcut {
     :drop => tray.drop_anywhere()
-    :capture => keyboard.capture()
+    :capture => capture_by_shortcut()
     :sound => mixer.toggle()
     :help => @shows_help = true
   }
 }
+
+fn capture_by_shortcut() { keyboard.capture() }
 
 view Page() {
   <div class="page dark" on.keydown={key_down(event)} on.keyup={keyboard.key_up(event)}>

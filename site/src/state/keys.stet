@@ -20,13 +20,22 @@ pub live captured = @saved.value.scale
 
 var held = Map<Finger, Int>()
 
-// This is the only code that changes the scale. If there's no valley, it keeps the old one and
-// returns false.
+// If there's no valley, this keeps the old scale and returns false.
 pub fn capture() -> Bool {
+  claim result == (old Scale.capture(line.landscape, timbre.voice) is not none)
+
   new = Scale.capture(line.landscape, timbre.voice) else return false
+  keep(new)
   run_up.stop()
-  @saved.set(Saved { scale: new })
   true
+}
+
+// This is the only code that changes the scale.
+fn keep(new: Scale) {
+  // It's the scale of the landscape that's on show, in the voice that made it.
+  proved require Scale.capture(line.landscape, timbre.voice) == new
+
+  @saved.set(Saved { scale: new })
 }
 
 pub fn is_down(key: Int) -> Bool {

@@ -79,9 +79,7 @@ pub view Keyboard() {
     <header>
       <h2 id="scale">"Scale"</h2>
       <p class="summary" role="status">{summary(keys.captured)}</p>
-      <button class="primary" on.click={capture()}>
-        <Icon name={icons.magnet}/>"Capture the valleys"
-      </button>
+      <CaptureButton/>
     </header>
     <div class="keys">
       for key, cap in Cap.all key key {
@@ -94,6 +92,13 @@ pub view Keyboard() {
     </div>
     <Options/>
   </section>
+}
+
+// This is the only view that may capture, so nothing else belongs in it.
+view CaptureButton() {
+  <button class="primary" on.click={capture()}>
+    <Icon name={icons.magnet}/>"Capture the valleys"
+  </button>
 }
 
 fn summary(captured: Scale?) -> Text {

@@ -145,6 +145,18 @@ test "a capture can still be played if there's no room to save it" {
   expect intervals(tab) == just_intonation
 }
 
+test "two tabs share the latest capture, and nothing else that either does changes it" {
+  first = open_with_scale("Strings")
+  second = open_tab("/?beads=p100&voice=flute")
+  expect intervals(second) == just_intonation
+  first.click("Gong")
+  second.click("Capture the valleys")
+  first.click("Drop a bead")
+  wait(1s)
+  expect intervals(first) == "1:1 3:2 888¢ 2:1" and intervals(second) == intervals(first)
+  expect first.texts(css(".key .note")) == ["C♯4", "A♭4 +2", "B♭4 −12", "C♯5"]
+}
+
 test "a saved scale that isn't in rising order is ignored" {
   tab = open_with_scale("Flute")
   saved = tab.stored(:local, "scale") else ""

@@ -18,13 +18,15 @@ test "a dragged bead waits on the hill while it's held, and rolls when it's rele
   expect tab.count(css(".tether")) == 0
 }
 
-test "a bead resists a small pull out of its valley" {
+test "a bead resists a small pull out of its valley, and doesn't jump when it's let go" {
   set_time_limit(120s)
   tab = open_at_rest()
   grab(tab, "Amber")
   point_at(tab, 680)
   wait(1s)
   expect pitch_of(tab, "Amber") == 702
+  tab.pointer_up()
+  expect pitch_of(tab, "Amber") == 702 and tab.count(css(".bead.held")) == 0
 }
 
 test "a bead that's dragged off the stage stays on the line" {

@@ -192,6 +192,8 @@ pub fn Board.settle(edit self, curve: Curve) -> Bool {
 }
 
 pub fn Board.can_settle(self, curve: Curve) -> Bool {
+  claim result or every slot: Slot { @is_at_rest(curve, slot) }
+
   var trial = copy self
   trial.settle(curve)
 }

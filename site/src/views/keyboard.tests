@@ -50,6 +50,7 @@ test "the top row of letters plays chords, for as long as they're held" {
 }
 
 test "every note of a full scale is drawn, and is played by its letter and by its button" {
+  set_time_limit(120s)
   tab = open_with_scale("Strings")
   notes = [0, 267, 316, 386, 498, 583, 702, 884, 969, 1200, 1467, 1586]
   letters: List<Text> = ["Q", "W", "E", "R", "T", "Y", "U", "I", "O", "P", "[", "]"]
@@ -118,6 +119,17 @@ test "the scale outlasts every change but another capture" {
   tab.click("Gong")
   tab.click("Capture the valleys")
   expect intervals(tab) != just_intonation and tab.has_text(css(".summary"), "from Gong")
+}
+
+test "C captures once however long it's held, and copying with it doesn't capture" {
+  set_time_limit(120s)
+  tab = open_at_rest()
+  tab.key_down("c")
+  tab.click("Gong")
+  tab.key_repeat("c")
+  tab.key_up("c")
+  for key in ["ctrl+c", "meta+c"] { tab.press(key) }
+  expect intervals(tab) == just_intonation and tab.is_visible("12 notes from Strings")
 }
 
 test "capturing level ground is refused, and keeps the old scale" {

@@ -1,4 +1,4 @@
-import test_tabs { css, wait }
+import test_tabs { css, open_tab, wait }
 import ../helpers { Ear, drop_at, grab, open_at_rest, pitch_of, point_at, valleys, x_at }
 import ../sound/speaker { Speaker }
 
@@ -118,6 +118,29 @@ test "the arrow keys hop from valley to valley" {
   }
 
   expect visited == [884, 969, 884, 702, 583]
+}
+
+test "with no valley ahead, an arrow key moves a bead a semitone, as far as the end of the line" {
+  tab = open_tab("/?beads=1450")
+  var visited = List<Int>()
+  for key in ["right", "right", "left"] {
+    tab.press_in("Pearl bead", key)
+    visited.push(pitch_of(tab, "Pearl"))
+  }
+
+  expect visited == [1550, 1600, 1500]
+}
+
+test "a pin outlasts a key that's held down, and a browser's shortcut" {
+  tab = open_at_rest()
+  tab.focus("Amber bead")
+  tab.key_down("space")
+  tab.key_repeat("space")
+  tab.key_up("space")
+  for key in ["ctrl+enter", "alt+backspace", "meta+delete"] {
+    tab.press(key)
+    expect tab.attribute("Pin Amber", "aria-pressed") == "true"
+  }
 }
 
 test "a bead joins the landscape once it's pinned" {

@@ -24,31 +24,64 @@ It's written in Stet, whose pages are experimental. It has only been tried in Ch
 
 ### Proved
 
-- **Pinned beads never move.** Settling, dragging, hopping and dropping leave every pinned bead
-  pinned at the same pitch. Pinning or removing a bead changes no other bead's pitch, and pinning
-  doesn't change its own. One that's pinned can still be unpinned or removed.
-- **A settling step never increases the total computed roughness.** A step that moves anything
-  lowers it. It moves only loose beads, by a cent at most. If it moves nothing, no loose bead could
-  get smoother by moving a cent.
-- **The landscape agrees with the total.** When one bead moves, the total changes by just the
-  difference in the height of that bead's landscape.
+The proofs cover the rules, and also the page's own functions that change the beads or save the
+scale. Those second ones rest on Stet's model of a page, which is experimental.
+
+- **Pinned beads never move.** Settling, grabbing, dragging, letting go, hopping and dropping leave
+  every pinned bead pinned at the same pitch. Pinning, unpinning or removing a bead changes no other
+  bead. Toggling a pin always toggles it, and leaves the pitch alone.
+- **A bead's controls act on that bead alone** when they pin it or remove it. Of the keys that it
+  hears, only Enter and Space pin it, only Delete and Backspace remove it, and only arrows make it hop.
+- **Grabbing a bead or letting it go moves nothing.** A drop takes an empty slot, and is refused only
+  if the line is full.
+- **A dragged bead** ends each pull still held, between where it was and the hand, and within
+  `longest_tether` of the hand, which is 80 cents. It stops short only at a climb, and a hand within
+  half that distance can't start it up a firm one.
+- **A settling step never increases the total computed roughness,** in the current voice. A step that
+  moves anything lowers it. It moves only loose beads, by a cent at most. If it moves nothing, no
+  loose bead could get smoother by moving a cent.
+- **The total is the sum over each pair of beads,** counted once, of the roughness of their interval.
+- **The landscape agrees with the total.** Its height is the sum over the other beads, and when one
+  bead moves, the total changes by just the difference in the height of that bead's landscape.
 - **A captured scale lists distinct valleys in rising order.** It has 1 to 12 of them, each at least
-  25 cents above the last. A valley is left out only if the keys have run out, or if one that's
-  nearer than 25 cents was taken. A capture is refused exactly when there's no valley.
-- **A dragged bead** ends each pull between where it was and the hand, and within 80 cents of the
-  hand.
+  25 cents above the last. A valley is left out only for others that are at least as deep: one that's
+  nearer than 25 cents, or twelve that take all the keys. A capture is refused exactly when there's
+  no valley.
+- **What a capture saves** is the scale of the current landscape, with the current voice. Its root is
+  the lowest bead that shapes that landscape.
+- **Each note has one key.** There are as many key caps as a scale can have notes, each with its own
+  letter and its own key on the keyboard. Given the keys that are down, the tones that are made for
+  them are just those keys' notes.
 
 ### Checked by the compiler
 
-- **The scale stays unchanged until another is captured.** It lives in the browser's storage, and
-  no code but the capture can write there.
+These hold for the whole page, including code that's added later.
+
+- **The scale stays unchanged until the player captures another.** It lives in the browser's storage,
+  and no code but the capture can write there. Only the capture button and the shortcut can capture,
+  and it's proved that the shortcut's code runs only once that shortcut has been recognized.
+- **Only a bead's own controls can unpin it or remove it,** and only a drag or a bead's own keys can
+  place it. A new board is made only by the function that makes the first.
+
+### Where those stop
+
+- A new method of `Board`, or a new function in state/line.stet that changes the board, needs a claim
+  of its own. Nothing else would stop it from moving a pin, as by putting back an earlier board.
+- No claim says which pointer gesture on a bead or a button runs its handler, that C is the capture's
+  shortcut, or what a view draws.
+- The claims take the roughness of an interval and the depth of a valley as the code works them out.
 
 ### Only tested
 
-- The roughness formula, which is compared with figures that were worked out separately, and that
-  the total counts each pair of beads once.
-- That the deepest valleys get the keys, and that beads which are locked together slide as one.
-- That each key plays its own valley, and that the scale outlasts other changes and a reload.
+- The roughness formula, which is compared with figures that were worked out separately, and a
+  valley's depth, which is compared with a model that floods it.
+- That each control changes just the pins that it should, and that a capture gives the keys the
+  valleys that are labeled. sessions.tests plays sessions against a model of both.
+- That the meter shows the total, that released beads go on rolling until they rest, that those which
+  are locked together slide as one, and that the arrows hop to the next valley.
+- That each held bead has one pointer on it, which is checked after every event in the page tests.
+- That all twelve keys are drawn and go down when they're pressed, and that the scale is read back
+  after a reload and in another tab.
 - The sound. Tests analyze the synthesizer's samples, and test/real_sound.py checks the spectrum of
   the built page in Chromium. Nobody has listened to it.
 - The drawings, the figures, the gestures and the links, which page tests try and read back.
@@ -65,6 +98,8 @@ It's written in Stet, whose pages are experimental. It has only been tried in Ch
 - **A scale keeps the voice that it was captured in,** unless you ask the keys to use the current one.
   It's shared by the browser's tabs. The beads and the voice start afresh at a reload, or from the
   link if the address is one.
+- **A scale that can't be saved** can still be played until the next reload, and the page says that
+  it wasn't saved.
 - **The keys go by their place** on the keyboard, and are labeled as on a US one.
 - **Sound** starts at the first touch, stops while the tab is hidden, and needs https or localhost.
 

@@ -67,8 +67,8 @@ These hold for the whole page, including code that's added later.
 
 - A new method of `Board`, or a new function in state/line.stet that changes the board, needs a claim
   of its own. Nothing else would stop it from moving a pin, as by putting back an earlier board.
-- No claim says which pointer gesture on a bead or a button runs its handler, that C is the capture's
-  shortcut, or what a view draws.
+- No claim says which event on a bead or a button runs its handler, that C is the capture's shortcut,
+  or what a view draws.
 - The claims take the roughness of an interval and the depth of a valley as the code works them out.
 
 ### Only tested

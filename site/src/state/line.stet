@@ -71,7 +71,9 @@ fn opening_board() -> Board {
 pub fn drop(at: Pitch) -> Slot? {
   claim keeps_pins(old @board.slots, @board.slots)
   claim if result is some(slot) {
-    (old @board.slots)[slot] is none and @board.slots[slot] == Bead { pitch: at } and changes_only(slot, old @board.slots, @board.slots)
+    (old @board.slots)[slot] is none
+      and @board.slots[slot] == Bead { pitch: at }
+      and changes_only(slot, old @board.slots, @board.slots)
   } else {
     @board.slots == old @board.slots and every bead in @board.slots { bead is not none }
   }

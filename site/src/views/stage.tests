@@ -175,3 +175,14 @@ test "leaving the window in the middle of a drag lets the bead go" {
   wait(1s)
   expect pitch_of(tab, "Amber") == 1200
 }
+
+test "a bead that's touched near its edge stays in its valley when the finger trembles" {
+  set_time_limit(120s)
+  tab = open_at_rest()
+  tab.resize(390, 800)
+  tab.finger_down("Amber bead", 42.0, 23.0)
+  tab.finger_move("Amber bead", 43.0, 23.0)
+  tab.finger_up()
+  wait(2s)
+  expect pitch_of(tab, "Amber") == 702
+}

@@ -186,3 +186,23 @@ test "a bead that's touched near its edge stays in its valley when the finger tr
   wait(2s)
   expect pitch_of(tab, "Amber") == 702
 }
+
+// A bead by itself is on level ground, so nothing holds it back.
+test "a bead goes just as far as the pointer does, wherever it's caught and on any screen" {
+  set_time_limit(120s)
+  tab = open_tab("/?beads=700")
+  tab.resize(each(360, 1280), 800)
+  stage = tab.bounding_box(css(".stage"))
+  for caught in [3.0, 14.0, 23.0, 43.0] {
+    from = pitch_of(tab, "Pearl")
+    x = tab.bounding_box("Pearl bead").x - stage.x + caught
+    tab.point_at("Pearl bead", caught, 23.0)
+    tab.pointer_down()
+    for moved in [1.0, -60.0, 0.0, 12.0] {
+      tab.point_at(css(".stage"), x + moved, 70.0)
+      expect F64(pitch_of(tab, "Pearl") - from).is_near(moved * 1800.0 / stage.width, 1.0)
+    }
+
+    tab.pointer_up()
+  }
+}

@@ -18,8 +18,16 @@ const top_speed = 900.0
 // An arrow key moves a bead this far if there's no valley in that direction.
 const plain_hop = 100
 
-// A mouse or a finger that's on a bead. `height` is how far down the stage it is, from 0 to 1.
-pub data Grip { slot: Slot, height: F64? = none }
+// A mouse or a finger that's on a bead.
+pub data Grip {
+  slot: Slot,
+
+  // How many pixels to the right of its middle the bead was caught.
+  offset: F64,
+
+  // How far down the stage the hand is, from 0 to 1.
+  height: F64? = none,
+}
 
 pub var board = first_board()
 var last_touched = last_loose(@board)
@@ -121,14 +129,14 @@ pub fn hop(slot: Slot, direction: Int) {
 }
 
 // A second pointer on the same bead takes it over.
-pub fn grab(pointer: Int, slot: Slot) {
+pub fn grab(pointer: Int, slot: Slot, offset: F64 = 0.0) {
   claim keeps_pins(old @board.slots, @board.slots)
   claim keeps_pitches(old @board.slots, @board.slots)
 
   at = @board.slots[slot]?.pitch else return
   let_go(pointer)
   let_go_of(slot)
-  @grips[pointer] = Grip { slot }
+  @grips[pointer] = Grip { slot, offset }
   @board.pull(slot, at)
   touch(slot)
 }
@@ -144,8 +152,8 @@ pub fn pull(pointer: Int, hand: Pitch, height: F64) {
     @board.slots == old @board.slots
   }
 
-  slot = @grips.get(pointer)?.slot else return
-  @grips[pointer] = Grip { slot, height }
+  some(Grip { slot, offset, .. }) = @grips.get(pointer) else return
+  @grips[pointer] = Grip { slot, offset, height }
   @board.pull(slot, hand)
   @board.follow_hand(timbre.curve, slot)
   if not @board.is_pinned(slot) { @has_been_moved = true }

@@ -28,6 +28,10 @@ pub fn say_pinned(slot: Slot) {
   toasts.show("{name_of(slot)} is pinned. Unpin it to move it.")
 }
 
+fn grab(slot: Slot, event: PointerEvent) {
+  if event.button == 0 { line.grab(event.id, slot, offset: event.x - event.width / 2.0) }
+}
+
 fn press(slot: Slot, event: KeyEvent) {
   claim before line.toggle_pin(_) { event.key == "Enter" or event.key == " " }
   claim before line.remove(_) { event.key == "Delete" or event.key == "Backspace" }
@@ -103,7 +107,7 @@ pub view OnRidge(slot: Slot, bead: Bead) {
     style.top="{down(@point.y)}%"
     style.--beneath={beads_beneath(slot, bead)}
     style.--shudder="{@shudder}px"
-    on.pointerdown={if event.button == 0 { line.grab(event.id, slot) }}
+    on.pointerdown={grab(slot, event)}
     on.pointermove={}
     on.dblclick={line.toggle_pin(slot)}
     on.focus={line.touch(slot)}

@@ -22,8 +22,8 @@ fn drop_under(event: PointerEvent) {
 }
 
 fn drag(event: PointerEvent) {
-  slot = line.grips.get(event.id)?.slot else return
-  hand = geometry.pitch_under(event)
+  some(line.Grip { slot, offset, .. }) = line.grips.get(event.id) else return
+  hand = geometry.pitch_under(event, offset: offset)
   line.pull(event.id, hand, (event.y / event.height).clamp(0.0, 1.0))
   held = line.board.slots[slot] else return
   if held.hold == :pinned and (hand - held.pitch).abs() > clear_pull {

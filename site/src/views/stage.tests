@@ -1,4 +1,4 @@
-import test_tabs { css, open_tab, wait }
+import test_tabs { BrowserTab, css, open_tab, wait }
 import ../helpers { Ear, drop_at, grab, open_at_rest, pitch_of, point_at, valleys, x_at }
 import ../sound/speaker { Speaker }
 
@@ -205,4 +205,24 @@ test "a bead goes just as far as the pointer does, wherever it's caught and on a
 
     tab.pointer_up()
   }
+}
+
+// A person's two clicks are a moment apart, and the mouse stays where it is. `double_click` leaves
+// no time between its own two, so here a click and a pause come before it.
+fn double_click_slowly(tab: BrowserTab, name: Str, pause: Duration) {
+  (stage, box) = (tab.bounding_box(css(".stage")), tab.bounding_box("{name} bead"))
+  (x, y) = (box.x + box.width / 2.0 - stage.x, box.y + box.height / 2.0 - stage.y)
+  tab.point_at(css(".stage"), x, y)
+  tab.pointer_down()
+  tab.pointer_up()
+  wait(pause)
+  tab.point_at(css(".stage"), x, y)
+  tab.double_click(css(".stage"))
+}
+
+test "a double click pins a bead that wasn't the last one touched, and drops no other" {
+  set_time_limit(120s)
+  tab = open_tab("/?beads=p0_386_702_1200")
+  double_click_slowly(tab, "Amber", 150ms)
+  expect tab.count(css(".bead")) == 4 and tab.attribute("Pin Amber", "aria-pressed") == "true"
 }

@@ -226,3 +226,22 @@ test "a double click pins a bead that wasn't the last one touched, and drops no 
   double_click_slowly(tab, "Amber", 150ms)
   expect tab.count(css(".bead")) == 4 and tab.attribute("Pin Amber", "aria-pressed") == "true"
 }
+
+test "a double click toggles just that bead's pin, in any landscape and at any pace" {
+  set_time_limit(120s)
+  (preset, width) = each(("strings", 1280), ("bell", 360))
+  tab = open_tab("/?beads=p0_386_702_1200&voice={preset}")
+  tab.resize(width, 800)
+  tab.set_frame_rate(20)
+  names: List<Text> = ["Pearl", "Amber", "Sky", "Rose"]
+  var pins = [true, false, false, false]
+  for pause in [100ms, 450ms] {
+    for slot, name in names {
+      wait(1s)
+      double_click_slowly(tab, name, pause)
+      pins[slot] = not pins[slot]
+      expect tab.count(css(".bead")) == 4
+      expect names.map(it => tab.attribute("Pin {it}", "aria-pressed") == "true") == pins
+    }
+  }
+}

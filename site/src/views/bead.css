@@ -10,11 +10,19 @@
   transition: translate 0.15s;
   border-radius: 50%;
   cursor: grab;
+  pointer-events: auto;
 }
 
 .bead.pinned {
   z-index: 1;
   cursor: not-allowed;
+}
+
+.footprint {
+  position: absolute;
+  width: 100%;
+  height: 100%;
+  border-radius: 50%;
 }
 
 .glass {

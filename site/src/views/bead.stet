@@ -10,6 +10,9 @@ import ./geometry { across, down, on_ground }
 
 const names: List<Text> = ["Pearl", "Amber", "Sky", "Rose", "Lime", "Violet"]
 
+// This is a little longer than most systems allow between the clicks of a double click.
+const double_click_time = 600ms
+
 pub fn name_of(slot: Slot) -> Text { names[slot] }
 
 // Drops a bead and gives it the focus, or else says why it can't.
@@ -26,10 +29,6 @@ pub fn drop(at: Pitch) -> Slot? {
 
 pub fn say_pinned(slot: Slot) {
   toasts.show("{name_of(slot)} is pinned. Unpin it to move it.")
-}
-
-fn grab(slot: Slot, event: PointerEvent) {
-  if event.button == 0 { line.grab(event.id, slot, offset: event.x - event.width / 2.0) }
 }
 
 fn press(slot: Slot, event: KeyEvent) {
@@ -87,6 +86,24 @@ pub view OnRidge(slot: Slot, bead: Bead) {
   live point = on_ground(ground.relief, bead.pitch)
   live shudder = shudder_of(slot, bead)
 
+  // A press brings up this bead's own landscape, and the bead rides away with the ground. So for a
+  // moment it can still be caught at the height where it was, or a double click would miss it.
+  var pressed_y: Int? = none
+
+  action linger() {
+    restart if running
+
+    @pressed_y = @pressed_y else @point.y
+    await sleep(double_click_time)
+    @pressed_y = none
+  }
+
+  fn grab(event: PointerEvent) {
+    if event.button != 0 { return }
+    linger()
+    line.grab(event.id, slot, offset: event.x - event.width / 2.0)
+  }
+
   <div
     class="bead slot-{slot}"
     class.pinned={bead.hold == :pinned}
@@ -107,12 +124,15 @@ pub view OnRidge(slot: Slot, bead: Bead) {
     style.top="{down(@point.y)}%"
     style.--beneath={beads_beneath(slot, bead)}
     style.--shudder="{@shudder}px"
-    on.pointerdown={grab(slot, event)}
+    on.pointerdown={grab(event)}
     on.pointermove={}
     on.dblclick={line.toggle_pin(slot)}
     on.focus={line.touch(slot)}
     on.keydown={press(slot, event)}
   >
+    if @pressed_y is some(y) {
+      <span class="footprint" style.top="{down(y - @point.y)}cqh"></span>
+    }
     <span class="glass">
       if bead.hold == :pinned { <Icon name={icons.pin}/> }
     </span>

@@ -16,6 +16,15 @@
   -webkit-user-select: none;
 }
 
+/* A bead measures the stage's height by this. On a narrow screen, the stage itself would give 0. */
+.beads {
+  position: absolute;
+  inset: 0;
+  z-index: 1;
+  container-type: size;
+  pointer-events: none;
+}
+
 /* This lies over the sky, and lets presses through to it. */
 .caption {
   position: absolute;

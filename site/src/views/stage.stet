@@ -47,9 +47,11 @@ pub view Stage() {
       <keyboard.Marks/>
       <Arcs/>
       for pointer, grip in line.grips key pointer { <bead.Tether grip={grip}/> }
-      for slot, found in line.board.slots key slot {
-        if found is some(each) { <bead.OnRidge slot={slot} bead={each}/> }
-      }
+      <div class="beads">
+        for slot, found in line.board.slots key slot {
+          if found is some(each) { <bead.OnRidge slot={slot} bead={each}/> }
+        }
+      </div>
     </div>
     <Caption/>
     <terrain.Ruler/>

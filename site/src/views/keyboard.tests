@@ -186,3 +186,17 @@ test "a saved scale can be played straight after a reload, with only the keyboar
   tab.press_in("Key R, C5", "enter")
   expect pitches_heard() == [0, 702, 1200]
 }
+
+test "a key that a capture takes from under the mouse doesn't come back stuck down" {
+  set_time_limit(120s)
+  tab = open_with_scale("Strings")
+  tab.click("Flute")
+  tab.hover("Key P, C5")
+  tab.pointer_down()
+  tab.press("c")
+  tab.pointer_up()
+  tab.click("Strings")
+  tab.press("c")
+  wait(4s)
+  expect pitches_heard() == []
+}

@@ -17,8 +17,12 @@ pub type Finger = typing(key: Int) | pointer(id: Int)
 
 live saved = storage.slot("scale", Saved {})
 pub live captured = @saved.value.scale
+live note_count = @captured?.pitches.size else 0
 
 var held = Map<Finger, Int>()
+
+// Only a key's button hears a pointer let go of it, so a key that had none would stay down.
+tested claim every finger, key in @held { finger is :typing(_) or key < @note_count }
 
 // If there's no valley, this keeps the old scale and returns false.
 pub fn capture() -> Bool {
@@ -61,7 +65,7 @@ pub action ring(key: Int) {
 pub action run_up() {
   restart if running
 
-  for key in 0..(@captured?.pitches.size else 0) {
+  for key in 0..@note_count {
     ring(key)
     await sleep(run_pace)
   }

@@ -200,3 +200,47 @@ test "a key that a capture takes from under the mouse doesn't come back stuck do
   wait(4s)
   expect pitches_heard() == []
 }
+
+type Player = mouse | finger | letter
+type Interruption = shorter_scale | other_tab | help
+
+test "no key is down once it's let go, whatever held it and whatever happened meanwhile" {
+  set_time_limit(120s)
+  player = each(Player.all)
+  tab = open_with_scale("Flute")
+  tab.set_frame_rate(4)
+  flute = tab.stored(:local, "scale")
+  tab.click("Strings")
+  tab.press("c")
+  for interruption in Interruption.all {
+    tab.click("Flute")
+    match player {
+      :mouse => {
+        tab.hover("Key P, C5")
+        tab.pointer_down()
+      }
+      :finger => tab.finger_down("Key P, C5", 20.0, 20.0)
+      :letter => tab.key_down("p")
+    }
+
+    expect pitches_heard().has(1200)
+    match interruption {
+      :shorter_scale => tab.press("c")
+      :other_tab => tab.store(:local, "scale", flute)
+      :help => tab.press("?")
+    }
+
+    wait(250ms)
+    match player {
+      :mouse => tab.pointer_up()
+      :finger => tab.finger_up()
+      :letter => tab.key_up("p")
+    }
+
+    if interruption == :help { tab.click("Close") }
+    tab.click("Strings")
+    tab.press("c")
+    wait(4s)
+    expect pitches_heard() == [] and tab.count(css(".key.down")) == 0
+  }
+}

@@ -71,6 +71,13 @@ pub action run_up() {
   }
 }
 
+// The scale may get shorter here or in another tab.
+task release_missing_keys {
+  restart on @note_count
+
+  @held.retain((finger, key) => finger is :typing(_) or key < @note_count)
+}
+
 // A key that's let go in another window is never reported.
 task release_on_leaving {
   loop {

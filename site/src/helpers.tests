@@ -38,6 +38,16 @@ pub fn drop_at(tab: BrowserTab, pitch: Int) {
   wait(2s)
 }
 
+// Presses Tab until the target has the focus. Unlike `focus`, this passes all that's in between.
+pub fn tab_to(tab: BrowserTab, target: Str) {
+  for _ in 0..60 {
+    if tab.is_focused(target) { return }
+    tab.press("tab")
+  }
+
+  panic("Tab never reached {target}")
+}
+
 pub data Ear {}
 
 pub Ear is Speaker {

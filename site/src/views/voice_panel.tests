@@ -1,5 +1,5 @@
 import test_tabs { css, wait }
-import ../helpers { Ear, open_at_rest, pitch_of, valleys }
+import ../helpers { Ear, open_at_rest, pitch_of, tab_to, valleys }
 import ../sound/speaker { Speaker }
 
 with test_tabs, Speaker = Ear {}
@@ -59,4 +59,11 @@ test "with no overtones, only the unison is left" {
   for number in 1..=6 { tab.click("Overtone {number}") }
   wait(3s)
   expect valleys(tab) == "1:1"
+}
+
+test "the overtone that was just changed is still the one to bend after tabbing to the slider" {
+  tab = open_at_rest()
+  tab.type("Level of overtone 2", "55")
+  tab_to(tab, css("[aria-label^='Bend overtone']"))
+  expect tab.is_focused("Bend overtone 2")
 }

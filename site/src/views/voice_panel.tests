@@ -1,4 +1,4 @@
-import test_tabs { css, wait }
+import test_tabs { css, open_tab, wait }
 import ../helpers { Ear, open_at_rest, pitch_of, tab_to, valleys }
 import ../sound/speaker { Speaker }
 
@@ -66,4 +66,18 @@ test "the overtone that was just changed is still the one to bend after tabbing 
   tab.type("Level of overtone 2", "55")
   tab_to(tab, css("[aria-label^='Bend overtone']"))
   expect tab.is_focused("Bend overtone 2")
+}
+
+test "the keyboard alone can bend any overtone, and changes no other" {
+  set_time_limit(120s)
+  number = each(1..=voice.overtone_count)
+  tab = open_tab("/?beads=&voice=strings_1200_50.0_50.0_50.0_50.0_50.0_50.0_50.0_50.0")
+  before = tab.texts(css(".multiple"))
+  tab_to(tab, "Level of overtone {number}")
+  tab.press("enter")
+  tab_to(tab, css("[aria-label^='Bend overtone']"))
+  tab.type(css("[aria-label^='Bend overtone']"), "100")
+  for index, after in tab.texts(css(".multiple")) {
+    expect (after != before[index]) == (index + 1 == number)
+  }
 }

@@ -84,7 +84,7 @@ fn step_aside(tab: BrowserTab, aside: Aside) {
     :level => tab.type("Level of overtone 2", "55")
     :overtone => {
       tab.click("Overtone 3")
-      tab.focus("Level of overtone 2")
+      tab.press_in("Level of overtone 2", "enter")
     }
     :play_through => tab.click("Play it through")
     :note => tab.press("w")

@@ -24,6 +24,8 @@ pub view Help<T: Copy + Equal + Owned>(commands: [Command<T>], on.close) {
         "Tab to a bead, and the arrows hop between valleys, Enter pins it and Delete removes it."
       </li>
     </ul>
+    <h3>"Voice"</h3>
+    <p>"To bend an overtone, first click its bar, or tab to that and press Enter."</p>
     <h3>"Keys"</h3>
     <p>"The top row of letters, from Q to ], plays the captured scale."</p>
     <shortcuts.Sheet commands={commands}/>

@@ -3,7 +3,8 @@ import ../rules/pitch
 import ../rules/voice { Bend, Level, OvertoneIndex, Preset, Stretch }
 import ../state/timbre
 
-// The overtone that the Bend slider acts on, which is the last one that was touched.
+// The overtone that the Bend slider acts on, which is the last one that was pressed or changed. The
+// focus doesn't choose it, since Tab passes all the later overtones on its way to that slider.
 var chosen: OvertoneIndex = 0
 
 pub view VoicePanel() {
@@ -43,7 +44,9 @@ view Drawbar(index: OvertoneIndex) {
     class="drawbar"
     class.chosen={@chosen == index}
     on.pointerdown={@chosen = index}
-    on.focusin={@chosen = index}
+    on.input={@chosen = index}
+    on.click={@chosen = index}
+    on.keydown.enter={@chosen = index}
   >
     <input
       type="range"

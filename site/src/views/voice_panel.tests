@@ -47,7 +47,7 @@ test "turning an overtone right down removes it, and turning it up restores it" 
 test "bending one overtone moves the valleys that it makes" {
   tab = open_at_rest()
   tab.click("Flute")
-  tab.focus("Level of overtone 2")
+  tab.press_in("Level of overtone 2", "enter")
   tab.type("Bend overtone 2", "-30")
   wait(2s)
   expect pitch_of(tab, "Amber") == 672 and valleys(tab).contains("2:1")

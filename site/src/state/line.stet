@@ -22,8 +22,9 @@ const plain_hop = 100
 pub data Grip {
   slot: Slot,
 
-  // How many pixels to the right of its middle the bead was caught.
-  offset: F64,
+  // Where the bead and the pointer were when it was caught, which needn't be by its middle.
+  from: Pitch,
+  client_x: F64,
 
   // How far down the stage the hand is, from 0 to 1.
   height: F64? = none,
@@ -129,14 +130,14 @@ pub fn hop(slot: Slot, direction: Int) {
 }
 
 // A second pointer on the same bead takes it over.
-pub fn grab(pointer: Int, slot: Slot, offset: F64 = 0.0) {
+pub fn grab(pointer: Int, slot: Slot, client_x: F64) {
   claim keeps_pins(old @board.slots, @board.slots)
   claim keeps_pitches(old @board.slots, @board.slots)
 
   at = @board.slots[slot]?.pitch else return
   let_go(pointer)
   let_go_of(slot)
-  @grips[pointer] = Grip { slot, offset }
+  @grips[pointer] = Grip { slot, from: at, client_x }
   @board.pull(slot, at)
   touch(slot)
 }
@@ -152,8 +153,9 @@ pub fn pull(pointer: Int, hand: Pitch, height: F64) {
     @board.slots == old @board.slots
   }
 
-  some(Grip { slot, offset, .. }) = @grips.get(pointer) else return
-  @grips[pointer] = Grip { slot, offset, height }
+  grip = @grips.get(pointer) else return
+  slot = grip.slot
+  @grips[pointer] = Grip { ..grip, height }
   @board.pull(slot, hand)
   @board.follow_hand(timbre.curve, slot)
   if not @board.is_pinned(slot) { @has_been_moved = true }

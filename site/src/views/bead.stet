@@ -101,7 +101,7 @@ pub view OnRidge(slot: Slot, bead: Bead) {
   fn grab(event: PointerEvent) {
     if event.button != 0 { return }
     linger()
-    line.grab(event.id, slot, offset: event.x - event.width / 2.0)
+    line.grab(event.id, slot, event.client_x)
   }
 
   <div

@@ -13,10 +13,10 @@ pub data Point { x: Int, y: Int }
 
 pub fn x_of(at: Pitch) -> Int { at - pitch.lowest }
 
-// The pitch that's `offset` pixels to the left of a pointer, or the nearer end of the line if
-// that's off the stage.
-pub fn pitch_under(event: PointerEvent, offset: F64 = 0.0) -> Pitch {
-  pitch.lowest + ((event.x - offset) / event.width * F64(width)).round().to_int_clamped(0, width)
+// The pitch that's some share of the stage's width to the right of another, or the nearer end of
+// the line if that's off the stage.
+pub fn pitch_beyond(from: Pitch, share: F64) -> Pitch {
+  pitch.lowest + (F64(x_of(from)) + share * F64(width)).round().to_int_clamped(0, width)
 }
 
 pub fn on_ground(relief: [F64], at: Pitch) -> Point {

@@ -1,4 +1,5 @@
 // The pitch line, with its landscape and its beads.
+import ../rules/pitch
 import ../state/coach
 import ../state/line
 import ./arcs { Arcs }
@@ -14,16 +15,16 @@ const clear_pull = 60
 
 fn drop_under(event: PointerEvent) {
   if event.button != 0 or not event.target_is_self { return }
-  slot = bead.drop(geometry.pitch_under(event)) else return
-  line.grab(event.id, slot)
+  slot = bead.drop(geometry.pitch_beyond(pitch.lowest, event.x / event.width)) else return
+  line.grab(event.id, slot, event.client_x)
 
   // This keeps the press from moving the focus off the new bead.
   event.prevent_default()
 }
 
 fn drag(event: PointerEvent) {
-  some(line.Grip { slot, offset, .. }) = line.grips.get(event.id) else return
-  hand = geometry.pitch_under(event, offset: offset)
+  some(line.Grip { slot, from, client_x, .. }) = line.grips.get(event.id) else return
+  hand = geometry.pitch_beyond(from, (event.client_x - client_x) / event.width)
   line.pull(event.id, hand, (event.y / event.height).clamp(0.0, 1.0))
   held = line.board.slots[slot] else return
   if held.hold == :pinned and (hand - held.pitch).abs() > clear_pull {

@@ -245,3 +245,14 @@ test "a double click toggles just that bead's pin, in any landscape and at any p
     }
   }
 }
+
+test "the keyboard alone can push a bead up a hill and pin it there" {
+  tab = open_at_rest()
+  tab.focus("Amber bead")
+  tab.key_down("shift")
+  for _ in 0..10 { tab.press("right") }
+  tab.press("enter")
+  tab.key_up("shift")
+  wait(1s)
+  expect 750 < pitch_of(tab, "Amber") <= 802
+}

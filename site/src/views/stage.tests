@@ -1,5 +1,10 @@
+import random
 import test_tabs { BrowserTab, css, open_tab, wait }
 import ../helpers { Ear, drop_at, grab, open_at_rest, pitch_of, point_at, valleys, x_at }
+import ../rules/pitch { Pitch }
+import ../rules/roughness { Curve }
+import ../rules/scene
+import ../rules/voice { Voice }
 import ../sound/speaker { Speaker }
 
 with test_tabs, Speaker = Ear {}
@@ -255,4 +260,40 @@ test "the keyboard alone can push a bead up a hill and pin it there" {
   tab.key_up("shift")
   wait(1s)
   expect 750 < pitch_of(tab, "Amber") <= 802
+}
+
+// The board's own drag is the model, with a hand that moves ten cents at each press.
+test "Shift and the arrows drag a bead as a hand does, until Shift or the focus goes" {
+  set_time_limit(120s)
+  ending = each("shift", "tab", "?", "hide")
+  var rng = random.new(u64(ending.size))
+  curve = Curve.of(Voice.of(:strings))
+  var model = scene.read_beads("p0_702") else panic("these are beads")
+  var hand: Pitch = 702
+  tab = open_at_rest()
+  tab.focus("Amber bead")
+  tab.key_down("shift")
+  for _ in 0..20 {
+    (key, step) = [("left", -10), ("down", -10), ("left", -10), ("up", 10)][rng.below(4)]
+    tab.press(key)
+    hand += step
+    model.pull(1, hand)
+    model.follow_hand(curve, 1)
+    wait(100ms)
+    expect model.slots[1]?.pitch == pitch_of(tab, "Amber") and tab.count(css(".tether")) == 1
+  }
+
+  match ending {
+    "shift" => tab.key_up("shift")
+    "hide" => {
+      tab.hide()
+      tab.show()
+    }
+    else => tab.press(ending)
+  }
+
+  model.release(1)
+  while model.settle(curve) {}
+  wait(2s)
+  expect model.slots[1]?.pitch == pitch_of(tab, "Amber") and tab.count(css(".bead.held")) == 0
 }

@@ -18,7 +18,7 @@ const top_speed = 900.0
 // An arrow key moves a bead this far if there's no valley in that direction.
 const plain_hop = 100
 
-// A mouse or a finger that's on a bead.
+// A mouse, a finger or the arrow keys, on a bead.
 pub data Grip {
   slot: Slot,
 

@@ -13,6 +13,10 @@ const names: List<Text> = ["Pearl", "Amber", "Sky", "Rose", "Lime", "Violet"]
 // This is a little longer than most systems allow between the clicks of a double click.
 const double_click_time = 600ms
 
+// While Shift is down, the arrow keys hold a bead as a pointer would. No real one has this id.
+const arrow_keys = -1
+const push_cents = 10
+
 pub fn name_of(slot: Slot) -> Text { names[slot] }
 
 // Drops a bead and gives it the focus, or else says why it can't.
@@ -40,8 +44,8 @@ fn press(slot: Slot, event: KeyEvent) {
 
   if event.ctrl or event.meta or event.alt { return }
   match event.key {
-    "ArrowLeft" | "ArrowDown" => hop(slot, -1, event)
-    "ArrowRight" | "ArrowUp" => hop(slot, 1, event)
+    "ArrowLeft" | "ArrowDown" => move(slot, -1, event)
+    "ArrowRight" | "ArrowUp" => move(slot, 1, event)
     "Enter" | " " => if not event.repeat { line.toggle_pin(slot) }
     "Delete" | "Backspace" => line.remove(slot)
     else => return
@@ -51,12 +55,23 @@ fn press(slot: Slot, event: KeyEvent) {
   mixer.wake()
 }
 
-fn hop(slot: Slot, direction: Int, event: KeyEvent) {
-  if not line.board.is_pinned(slot) {
+fn move(slot: Slot, direction: Int, event: KeyEvent) {
+  if line.board.is_pinned(slot) {
+    if not event.repeat { say_pinned(slot) }
+  } else if event.shift {
+    push(slot, direction)
+  } else {
     line.hop(slot, direction)
-  } else if not event.repeat {
-    say_pinned(slot)
   }
+}
+
+// Takes hold of a bead, and moves the hand a little farther at each press.
+fn push(slot: Slot, direction: Int) {
+  if line.grips.get(arrow_keys)?.slot != slot { line.grab(arrow_keys, slot, 0.0) }
+  some(Bead { pitch: at, hold: :held(hand) }) = line.board.slots[slot]
+    else panic("a bead that isn't pinned can be held")
+  next = (hand + push_cents * direction).clamp(pitch.lowest, pitch.highest)
+  line.pull(arrow_keys, next, down(on_ground(ground.relief, at).y) / 100.0)
 }
 
 // Beads in unison are piled up so that each can be seen and caught, with the pinned ones beneath.
@@ -129,6 +144,8 @@ pub view OnRidge(slot: Slot, bead: Bead) {
     on.dblclick={line.toggle_pin(slot)}
     on.focus={line.touch(slot)}
     on.keydown={press(slot, event)}
+    on.keyup={if not event.shift { line.let_go(arrow_keys) }}
+    on.blur={line.let_go(arrow_keys)}
   >
     if @pressed_y is some(y) {
       <span class="footprint" style.top="{down(y - @point.y)}cqh"></span>

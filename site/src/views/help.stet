@@ -23,6 +23,7 @@ pub view Help<T: Copy + Equal + Owned>(commands: [Command<T>], on.close) {
       <li>
         "Tab to a bead, and the arrows hop between valleys, Enter pins it and Delete removes it."
       </li>
+      <li>"Hold Shift, and the arrows push it uphill. Let go of Shift, and it rolls."</li>
     </ul>
     <h3>"Voice"</h3>
     <p>"To bend an overtone, first click its bar, or tab to that and press Enter."</p>

@@ -1,5 +1,5 @@
-import test_tabs { BrowserTab, css, open_tab, wait }
-import ../helpers { Ear, heard, open_at_rest, pitches_heard }
+import test_tabs { BrowserTab, css, open_tab, role, wait }
+import ../helpers { Ear, heard, open_at_rest, pitches_heard, tab_to }
 import ../sound/speaker { Speaker }
 
 with test_tabs, Speaker = Ear {}
@@ -243,4 +243,11 @@ test "no key is down once it's let go, whatever held it and whatever happened me
     wait(4s)
     expect pitches_heard() == [] and tab.count(css(".key.down")) == 0
   }
+}
+
+test "the keyboard brings up the tip on the switch for the keys' voice" {
+  tab = open_at_rest()
+  tab_to(tab, "Keys use the current voice")
+  wait(1s)
+  expect tab.texts(role(:tooltip)) == ["Hear how the scale suits a voice that it wasn't made for"]
 }

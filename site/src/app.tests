@@ -73,6 +73,14 @@ test "a key that's let go while the help is open stops sounding" {
   expect pitches_heard() == [0, 702]
 }
 
+test "whatever has a tip can take the focus, or else holds a control with a tip of its own" {
+  tab = open_at_rest()
+  tab.press("c")
+  expect tab.count(css("[data-tip]")) > 0
+  expect tab.count(css("[data-tip]:not(button, input, label)")) == 0
+  expect tab.count(css("label[data-tip]")) == tab.count(css("label[data-tip] input[data-tip]"))
+}
+
 test "the page fits a phone" {
   set_time_limit(120s)
   tab = open_at_rest()

@@ -126,6 +126,9 @@ view Key(index: Int, at: Pitch, root: Pitch) {
 }
 
 view Options() {
+  // The pointer finds this on the label, and the focus finds it on the switch.
+  tip = "Hear how the scale suits a voice that it wasn't made for"
+
   <footer>
     <button class="ghost small" disabled={keys.captured is none} on.click={play_through()}>
       <Icon name={icons.play}/>"Play it through"
@@ -139,10 +142,11 @@ view Options() {
       />
       "Beads hum"
     </label>
-    <label data-tip="Hear how the scale suits a voice that it wasn't made for">
+    <label data-tip={tip}>
       <input
         type="checkbox"
         role="switch"
+        data-tip={tip}
         checked={mixer.keys_follow_voice}
         on.change={mixer.set_keys_follow_voice(checked)}
       />

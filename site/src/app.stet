@@ -31,7 +31,7 @@ claim never uses keys.keep except [keys.capture]
 claim never uses keys.capture except [keyboard.CaptureButton, capture_by_shortcut]
 claim before capture_by_shortcut() { shortcuts.Listener.press<Shortcut> returned some(:capture) }
 
-// Every other change to the board keeps its pins, so these are all the ways to lose one.
+// Every other method of the board keeps its pins, so these are all the calls that can lose one.
 claim never uses Board.new except [line.first_board]
 claim never uses Board.toggle_pin except [line.toggle_pin]
 claim never uses Board.remove except [line.remove]
@@ -42,6 +42,8 @@ claim never uses line.remove except [bead.press, tray.RemoveButton]
 
 // Apart from rolling, a bead goes somewhere else only by a drag or by its own keys.
 claim never uses Board.place except [Board.follow_hand, bead.press]
+claim never uses Board.pull except [line.grab, line.pull]
+claim never uses line.pull except [stage.drag, bead.press]
 
 type Shortcut = drop | capture | sound | help
 

@@ -11,6 +11,8 @@ const firm_climb = 30_000
 
 // The slots are private to write, so the claims in this file cover every change to a bead.
 pub type Board { pub readonly slots: Slots = [none; 6] }
+  // This covers any method that's added later. app.stet says who may call these two.
+  claim every method except [remove, toggle_pin] { keeps_pins(old @slots, @slots) }
 
 pub fn Board.new() -> Board { Board {} }
 

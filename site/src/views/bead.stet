@@ -68,8 +68,8 @@ fn move(slot: Slot, direction: Int, event: KeyEvent) {
 // Takes hold of a bead, and moves the hand a little farther at each press.
 fn push(slot: Slot, direction: Int) {
   if line.grips.get(arrow_keys)?.slot != slot { line.grab(arrow_keys, slot, 0.0) }
-  some(Bead { pitch: at, hold: :held(hand) }) = line.board.slots[slot]
-    else panic("a bead that isn't pinned can be held")
+  some(Bead { pitch: at, hold: :held(hand) }) =
+    line.board.slots[slot] else panic("a bead that isn't pinned can be held")
   next = (hand + push_cents * direction).clamp(pitch.lowest, pitch.highest)
   line.pull(arrow_keys, next, down(on_ground(ground.relief, at).y) / 100.0)
 }

@@ -36,3 +36,13 @@ test "the meter gives the total roughness, and an empty line has none" {
   wait(1s)
   expect tab.texts(css(".total")) == ["0.00"] and valleys(tab) == ""
 }
+
+// `can_settle` would keep its claim if it always said yes, and the page would then never rest.
+test "the page stops rolling once its beads are at rest, and starts again when the ground moves" {
+  tab = open_at_rest()
+  expect tab.count(css(".total.rolling")) == 0
+  tab.click("Gong")
+  expect tab.count(css(".total.rolling")) == 1
+  wait(2s)
+  expect tab.count(css(".total.rolling")) == 0
+}

@@ -11,9 +11,31 @@ It's written in Stet, whose pages are experimental. It has only been tried in Ch
     stet test --thorough --scripts
     stet release                      # writes the site to site/dist
 
+## Questions for the owner
+
+The brief doesn't settle these. Each says what the page does now, and then what it could do.
+
+1. **Should the beads and the voice be kept?** A reload loses both, or goes back to the link that was
+   last copied. One click on a preset replaces a reshaped voice, with no way back. They could be
+   saved as the scale is, and the last reshaped voice could stay beside the presets.
+2. **Should a valley at the very end of the line get a key?** With a bead pinned at the left end, the
+   scale has no unison, and with one at E4 it has no octave, though a loose bead comes to rest in
+   each. The landscape could be worked out a cent past each end, to tell those from a mere slope.
+3. **Is any dip a valley?** With few overtones, a dip that's too shallow to see or hear can get a key.
+   A capture could ask for some least depth.
+4. **Which wins on a Dvorak keyboard, a note or a shortcut?** C and ? are in the row that plays notes,
+   so only their buttons capture and show the help. Nor does C capture on a Russian keyboard. The
+   shortcuts could go by their place, as the notes do.
+5. **How should a finger pin a bead on a hill?** That takes Space, since a second finger's tap on the
+   pin button does nothing. A long press could do it.
+6. **Must a capture outlast a crash?** A browser that's killed can lose a minute of saves, and the
+   scale before comes back, as it does after a failed save. Stet has a safer place for it, to which
+   the scales that are already saved would have to be moved.
+
 ## How to play
 
 - **Drag a bead.** It clings to its valley and lags on a climb. Let go, and it rolls downhill.
+  From the keyboard, hold Shift and press the arrows.
 - **Press an empty spot** to drop another, up to six. Each finger can hold one.
 - **Pin a bead** with its pin button or a double click, or with Space while you hold it on a hill.
 - **Reshape the voice.** Choose a preset, turn overtones down or off, stretch them all, or bend one.
@@ -28,8 +50,9 @@ The proofs cover the rules, and also the page's own functions that change the be
 scale. Those second ones rest on Stet's model of a page, which is experimental.
 
 - **Pinned beads never move.** Settling, grabbing, dragging, letting go, hopping and dropping leave
-  every pinned bead pinned at the same pitch. Pinning, unpinning or removing a bead changes no other
-  bead. Toggling a pin always toggles it, and leaves the pitch alone.
+  every pinned bead pinned at the same pitch, and so must any method that's added to `Board`.
+  Pinning, unpinning or removing a bead changes no other bead. Toggling a pin always toggles it, and
+  leaves the pitch alone.
 - **A bead's controls act on that bead alone** when they pin it or remove it. Of the keys that it
   hears, only Enter and Space pin it, only Delete and Backspace remove it, and only arrows make it hop.
 - **Grabbing a bead or letting it go moves nothing.** A drop takes an empty slot, and is refused only
@@ -57,16 +80,17 @@ scale. Those second ones rest on Stet's model of a page, which is experimental.
 
 These hold for the whole page, including code that's added later.
 
-- **The scale stays unchanged until the player captures another.** It lives in the browser's storage,
-  and no code but the capture can write there. Only the capture button and the shortcut can capture,
-  and it's proved that the shortcut's code runs only once that shortcut has been recognized.
-- **Only a bead's own controls can unpin it or remove it,** and only a drag or a bead's own keys can
-  place it. A new board is made only by the function that makes the first.
+- **Only a capture replaces the saved scale.** It lives in the browser's storage, and no other code
+  can write there. Only the capture button and the shortcut can capture, and it's proved that the
+  shortcut's code runs only once that shortcut has been recognized.
+- **Only a bead's own controls can ask the board to unpin it or remove it,** and only a drag or a
+  bead's own keys can ask it to pull or place one.
 
 ### Where those stop
 
-- A new method of `Board`, or a new function in state/line.stet that changes the board, needs a claim
-  of its own. Nothing else would stop it from moving a pin, as by putting back an earlier board.
+- New code in state/line.stet could replace the whole board, with the first one or an earlier one,
+  and so move a pin. So could a function in rules/board.stet that isn't a method. Each needs a claim
+  of its own. sessions.tests would notice if one of today's controls called such code.
 - No claim says which event on a bead or a button runs its handler, that C is the capture's shortcut,
   or what a view draws.
 - The claims take the roughness of an interval and the depth of a valley as the code works them out.
@@ -79,7 +103,12 @@ These hold for the whole page, including code that's added later.
   valleys that are labeled. sessions.tests plays sessions against a model of both.
 - That the meter shows the total, that released beads go on rolling until they rest, that those which
   are locked together slide as one, and that the arrows hop to the next valley.
-- That each held bead has one pointer on it, which is checked after every event in the page tests.
+- That the hand goes just as far as the pointer, wherever the bead was caught, that Shift and the
+  arrows drag as a pointer does, and that a slow double click still pins.
+- That each held bead has one pointer on it, and that a pointer only holds a key that exists. Both
+  are checked after every event in the page tests.
+- That the keys show the saved scale, and that none stays down once it's let go.
+- That Tab reaches each overtone's bend, and each tip.
 - That all twelve keys are drawn and go down when they're pressed, and that the scale is read back
   after a reload and in another tab.
 - The sound. Tests analyze the synthesizer's samples, and test/real_sound.py checks the spectrum of

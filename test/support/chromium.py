@@ -1,0 +1,121 @@
+"""Drives the built page in Chromium, for what no page test can do."""
+import contextlib
+import functools
+import http.server
+import json
+import os
+import shutil
+import signal
+import subprocess
+import sys
+import tempfile
+import threading
+import time
+
+
+class Chromium:
+    """Drives one tab by the DevTools protocol, which Chromium speaks on descriptors 3 and 4."""
+
+    def __init__(self, program, profile, site):
+        flags = ["--headless", "--remote-debugging-pipe", f"--user-data-dir={profile}"]
+        flags += ["--disable-background-networking", "--disable-audio-output"]
+        if os.geteuid() == 0:
+            flags.append("--no-sandbox")  # Chromium won't start as root without this.
+        self.command = [program, *flags]
+        self.site = site
+        self.start()
+
+    def start(self):
+        self.process = subprocess.Popen(
+            ["sh", "-c", 'exec "$@" 3<&0 4>&1 </dev/null >/dev/null 2>&1', "sh", *self.command],
+            stdin=subprocess.PIPE,
+            stdout=subprocess.PIPE,
+            start_new_session=True,
+        )
+        self.last_id = 0
+        self.session = {}
+        tab = self.call("Target.createTarget", url="about:blank")
+        self.session = self.call("Target.attachToTarget", flatten=True, **tab)
+        self.call("Page.enable")
+
+    def call(self, method, **params):
+        self.last_id += 1
+        message = {"id": self.last_id, "method": method, "params": params, **self.session}
+        self.process.stdin.write(json.dumps(message).encode() + b"\0")
+        self.process.stdin.flush()
+        while (reply := self.receive()).get("id") != self.last_id:
+            pass
+        return reply["result"]
+
+    def receive(self):
+        message = bytearray()
+        while (byte := self.process.stdout.read(1)) not in (b"\0", b""):
+            message += byte
+        return json.loads(message)
+
+    def evaluate(self, code):
+        reply = self.call("Runtime.evaluate", expression=code, returnByValue=True)
+        return reply["result"].get("value")
+
+    def visit(self, address):
+        self.call("Page.navigate", url=self.site + address)
+        wait_for("the page", lambda: self.texts("h1"), bool)
+
+    def texts(self, selector):
+        matches = f"[...document.querySelectorAll({json.dumps(selector)})]"
+        return self.evaluate(f"{matches}.map(match => match.textContent)")
+
+    def click(self, label):
+        buttons = "[...document.querySelectorAll('button')]"
+        name = "(button.ariaLabel ?? button.textContent)"
+        self.evaluate(f"{buttons}.find(button => {name} == {json.dumps(label)}).click()")
+
+    def press(self, letter):
+        for kind in ("keyDown", "keyUp"):
+            self.call("Input.dispatchKeyEvent", type=kind, key=letter, code=f"Key{letter.upper()}")
+
+    def close(self):
+        self.process.terminate()
+        self.process.wait()
+
+    def kill(self):
+        """Ends all of this browser's processes at once, so that none can finish a write."""
+        os.killpg(self.process.pid, signal.SIGKILL)
+        self.process.wait()
+
+
+class Files(http.server.SimpleHTTPRequestHandler):
+    def log_message(self, *_):
+        pass
+
+
+@contextlib.contextmanager
+def open_tab():
+    """Serves the built site to a blank tab in a new browser."""
+    program = os.environ.get("CHROME_PATH") or shutil.which("chromium")
+    if not program:
+        with open(os.environ["SKIP_FILE"], "w") as reason:
+            reason.write("Chromium isn't installed.")
+        sys.exit()
+
+    files = functools.partial(Files, directory=os.environ["SITE"])
+    server = http.server.ThreadingHTTPServer(("127.0.0.1", 0), files)
+    threading.Thread(target=server.serve_forever, daemon=True).start()
+    with tempfile.TemporaryDirectory(ignore_cleanup_errors=True) as profile:
+        tab = Chromium(program, profile, f"http://127.0.0.1:{server.server_port}")
+        try:
+            yield tab
+        finally:
+            tab.close()
+
+
+def wait_for(what, look, is_right):
+    deadline = time.monotonic() + 40
+    while not is_right(seen := look()):
+        if time.monotonic() > deadline:
+            sys.exit(f"Expected {what}, but got {seen}.")
+        time.sleep(0.2)
+
+
+def expect_texts(tab, selector, expected):
+    wait_for(expected, lambda: tab.texts(selector), lambda texts: texts == expected)

@@ -28,9 +28,6 @@ The brief doesn't settle these. Each says what the page does now, and then what 
    shortcuts could go by their place, as the notes do.
 5. **How should a finger pin a bead on a hill?** That takes Space, since a second finger's tap on the
    pin button does nothing. A long press could do it.
-6. **Must a capture outlast a crash?** A browser that's killed can lose a minute of saves, and the
-   scale before comes back, as it does after a failed save. Stet has a safer place for it, to which
-   the scales that are already saved would have to be moved.
 
 ## How to play
 
@@ -110,7 +107,7 @@ These hold for the whole page, including code that's added later.
 - That the keys show the saved scale, and that none stays down once it's let go.
 - That Tab reaches each overtone's bend, and each tip.
 - That all twelve keys are drawn and go down when they're pressed, and that the scale is read back
-  after a reload and in another tab.
+  after a reload and in another tab. test/crash.py kills Chromium, and finds the scale afterward.
 - The sound. Tests analyze the synthesizer's samples, and test/real_sound.py checks the spectrum of
   the built page in Chromium. Nobody has listened to it.
 - The drawings, the figures, the gestures and the links, which page tests try and read back.
@@ -127,6 +124,8 @@ These hold for the whole page, including code that's added later.
 - **A scale keeps the voice that it was captured in,** unless you ask the keys to use the current one.
   It's shared by the browser's tabs. The beads and the voice start afresh at a reload, or from the
   link if the address is one.
+- **A capture outlasts a crash** once it's two seconds old, and is back a moment after the page opens.
+  A scale that an earlier version saved is used until the next capture.
 - **A scale that can't be saved** can still be played until the next reload, and the page says that
   it wasn't saved.
 - **The keys go by their place** on the keyboard, and are labeled as on a US one.

@@ -132,13 +132,13 @@ fn play(steps: [Step]) {
 
   opening: List<Step> = [:capture_button, :choose(:flute)]
   for step in opening + steps {
-    saved = tab.stored(:local, "scale")
+    saved = tab.stored(:unsent, "scale")
     model.take_step(tab, step)
     wait(100ms)
     expect seats_shown(tab) == model.seats
     expect tab.texts(css(".key strong")).join(" ") == model.intervals
     expect tab.texts(css(".summary")) == [model.summary]
-    expect step is :capture_button | :capture_key or tab.stored(:local, "scale") == saved
+    expect step is :capture_button | :capture_key or tab.stored(:unsent, "scale") == saved
   }
 }
 

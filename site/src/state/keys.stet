@@ -15,8 +15,18 @@ Saved is Json
 // What's holding a key down, which is that key on the computer's keyboard, or a pointer.
 pub type Finger = typing(key: Int) | pointer(id: Int)
 
-live saved = storage.slot("scale", Saved {})
-pub live captured = @saved.value.scale
+// Of the browser's areas, only this one outlasts a crash.
+live saved = storage.slot("scale", Saved {}, area: :unsent)
+
+// Earlier versions of the page saved the scale here. It counts only until the next capture.
+live saved_before = storage.slot("scale", Saved {})
+
+pub live captured = if @saved.found is none and not @saved.is_unreadable {
+  @saved_before.value.scale
+} else {
+  @saved.value.scale
+}
+
 live note_count = @captured?.pitches.size else 0
 
 var held = Map<Finger, Int>()

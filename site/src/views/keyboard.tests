@@ -172,9 +172,9 @@ test "two tabs share the latest capture, and nothing else that either does chang
 
 test "a saved scale that isn't in rising order is ignored" {
   tab = open_with_scale("Flute")
-  saved = tab.stored(:local, "scale") else ""
+  saved = tab.stored(:unsent, "scale") else ""
   expect saved.contains("[0,702,888,1200]")
-  tab.store(:local, "scale", saved.replace("702,888", "888,702"))
+  tab.store(:unsent, "scale", saved.replace("702,888", "888,702"))
   tab.reload()
   expect intervals(tab) == "" and tab.is_disabled("Play it through")
 }
@@ -209,7 +209,7 @@ test "no key is down once it's let go, whatever held it and whatever happened me
   player = each(Player.all)
   tab = open_with_scale("Flute")
   tab.set_frame_rate(4)
-  flute = tab.stored(:local, "scale")
+  flute = tab.stored(:unsent, "scale")
   tab.click("Strings")
   tab.press("c")
   for interruption in Interruption.all {
@@ -226,7 +226,7 @@ test "no key is down once it's let go, whatever held it and whatever happened me
     expect pitches_heard().has(1200)
     match interruption {
       :shorter_scale => tab.press("c")
-      :other_tab => tab.store(:local, "scale", flute)
+      :other_tab => tab.store(:unsent, "scale", flute)
       :help => tab.press("?")
     }
 

@@ -1,0 +1,29 @@
+import test_tabs { css, open_blank_tab, open_tab, wait }
+
+// This uses the real speaker, since a page that's being left can't reach a test's own.
+with test_tabs
+
+// An earlier version of the page wrote this, to the area that a crash could undo.
+fn flute_saved_before() -> Text {
+  `{"scale":{"pitches":[0,702,888,1200],"root":0,"voice":{"preset":"flute","overtones":[`
+    + `{"level":35,"bend":0,"is_removed":false},{"level":15,"bend":0,"is_removed":false}`
+    + `,{"level":40,"bend":0,"is_removed":true}`.repeat(6)
+    + `],"stretch":1200}}}`
+}
+
+test "a scale that an earlier version saved opens as it was, until a capture replaces it for good" {
+  set_time_limit(120s)
+  tab = open_blank_tab()
+  tab.store(:local, "scale", flute_saved_before())
+  tab.visit("/?beads=p0")
+  expect tab.texts(css(".key .note")) == ["C4", "G4 +2", "A4 −12", "C5"]
+  expect tab.is_visible("4 notes from Flute")
+  other = open_tab("/?beads=p0")
+  tab.click("Capture the valleys")
+  wait(1s)
+  tab.reload()
+  expect tab.is_visible("12 notes from Strings") and other.is_visible("12 notes from Strings")
+  tab.store(:unsent, "scale", "damaged")
+  tab.reload()
+  expect tab.count(css(".key")) == 0
+}

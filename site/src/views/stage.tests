@@ -148,6 +148,16 @@ test "a pin outlasts a key that's held down, and a browser's shortcut" {
   }
 }
 
+test "pins stay when the window is resized" {
+  set_time_limit(120s)
+  tab = open_tab("/?beads=p0_386")
+  tab.click("Pin Amber")
+  tab.resize(800, 390)
+  wait(1s)
+  expect (pitch_of(tab, "Pearl"), pitch_of(tab, "Amber")) == (0, 386)
+  expect tab.count(css(".bead.pinned")) == 2
+}
+
 test "a bead joins the landscape once it's pinned" {
   tab = open_at_rest()
   expect not valleys(tab).contains("9:4")

@@ -50,6 +50,9 @@ scale. Those second ones rest on Stet's model of a page, which is experimental.
   every pinned bead pinned at the same pitch, and so must any method that's added to `Board`.
   Pinning, unpinning or removing a bead changes no other bead. Toggling a pin always toggles it, and
   leaves the pitch alone.
+- **Code that replaces the board keeps every pin,** whichever event runs it, and whether the new
+  board is the first one, an earlier one or any other. It has to call `pinboard.set`, and `stet prove`
+  refuses a call that isn't proved to. test/moved_pins.py tries six edits that would lose a pin.
 - **A bead's controls act on that bead alone** when they pin it or remove it. Of the keys that it
   hears, only Enter and Space pin it, only Delete and Backspace remove it, and only arrows make it hop.
 - **Grabbing a bead or letting it go moves nothing.** A drop takes an empty slot, and is refused only
@@ -85,9 +88,10 @@ These hold for the whole page, including code that's added later.
 
 ### Where those stop
 
-- New code in state/line.stet could replace the whole board, with the first one or an earlier one,
-  and so move a pin. So could a function in rules/board.stet that isn't a method. Each needs a claim
-  of its own. sessions.tests would notice if one of today's controls called such code.
+- The board's var is in state/pinboard.stet, and the compiler lets no other file assign it. An
+  assignment that's added to that small file isn't checked, so read any change to it.
+- The check starts once the page has opened. It says nothing of the board that the page opens with,
+  or of code that sends the tab to another address.
 - No claim says which event on a bead or a button runs its handler, that C is the capture's shortcut,
   or what a view draws.
 - The claims take the roughness of an interval and the depth of a valley as the code works them out.

@@ -6,6 +6,7 @@ import widgets/toasts
 import widgets/tooltips
 import ./rules/board { Board }
 import ./sound/speaker { Speaker, WebAudio }
+import ./state/arrival
 import ./state/keys
 import ./state/line
 import ./state/mixer
@@ -31,8 +32,10 @@ claim never uses keys.keep except [keys.capture]
 claim never uses keys.capture except [keyboard.CaptureButton, capture_by_shortcut]
 claim before capture_by_shortcut() { shortcuts.Listener.press<Shortcut> returned some(:capture) }
 
-// Every other method of the board keeps its pins, so these are all the calls that can lose one.
-claim never uses Board.new except [line.first_board]
+// Every board but the first comes from another.
+claim never uses Board.new except [arrival.first_board]
+
+// Every other change to the board is proved to keep its pins, so only these calls can lose one.
 claim never uses Board.toggle_pin except [line.toggle_pin]
 claim never uses Board.remove except [line.remove]
 

@@ -2,6 +2,7 @@
 import ../rules/voice { Voice }
 import ./keys
 import ./line
+import ./pinboard
 import ./timbre
 
 pub table Lesson | hint: Str {
@@ -19,7 +20,7 @@ live in_progress = Lesson.all.filter(is_being_done)
 fn is_being_done(lesson: Lesson) -> Bool {
   match lesson {
     :drag => line.has_been_moved
-    :drop => line.board.slots.count(bead => bead is not none) > 2
+    :drop => pinboard.board.slots.count(bead => bead is not none) > 2
     :reshape => timbre.voice != Voice.of(:strings)
     :capture => keys.captured is not none
   }

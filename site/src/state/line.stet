@@ -1,12 +1,11 @@
-// The beads on the pitch line, and the time in which they roll. Only this file can change the
-// board, so each function here that does says what becomes of every bead.
-import router
+// The beads on the pitch line, and the time in which they roll. Each function here that changes the
+// board says what becomes of every bead.
 import ../rules/beads { Bead, Hold, Slot, changes_only, keeps_pins, keeps_pitches }
 import ../rules/board { Board, longest_tether }
 import ../rules/landscape { Landscape }
 import ../rules/pitch { Pitch }
-import ../rules/scene
 import ./frames
+import ./pinboard
 import ./timbre
 
 // Speeds are in settling steps a second. Rolling starts slowly, so that the beating can be heard to
@@ -30,15 +29,14 @@ pub data Grip {
   height: F64? = none,
 }
 
-pub var board = first_board()
-var last_touched = last_loose(@board)
+var last_touched = last_loose(pinboard.board)
 pub var has_been_moved = false
 
 // By the pointer's id, since each finger can hold a bead.
 pub var grips = Map<Int, Grip>()
 
 // A bead that was held with no pointer on it would never roll again.
-tested claim every slot, found in @board.slots {
+tested claim every slot, found in pinboard.board.slots {
   fingers = @grips.count((_, grip) => grip.slot == slot)
   match found?.hold {
     some(:held(_)) => fingers == 1
@@ -49,152 +47,162 @@ tested claim every slot, found in @board.slots {
 
 // The landscape is the one that this bead feels. A pinned bead feels nothing, so while there's no
 // listener it's the one that a new bead would feel.
-pub live listener = if @last_touched is some(slot) and not @board.is_pinned(slot) {
+pub live listener = if @last_touched is some(slot) and not pinboard.board.is_pinned(slot) {
   some(slot)
 } else {
   none
 }
 
-pub live landscape = Landscape.of(@board, timbre.curve, @listener)
+pub live landscape = Landscape.of(pinboard.board, timbre.curve, @listener)
 
-pub live is_rolling = @board.can_settle(timbre.curve)
-pub live is_full = @board.slots.all(bead => bead is not none)
-
-fn first_board() -> Board { linked_board() else opening_board() }
-
-fn linked_board() -> Board? { scene.read_beads(try router.query("beads")) }
+pub live is_rolling = pinboard.board.can_settle(timbre.curve)
+pub live is_full = pinboard.board.slots.all(bead => bead is not none)
 
 fn last_loose(first: Board) -> Slot? {
   Slot.of(try first.slots.find_last_where(bead => bead?.hold == Hold.loose))
 }
 
-// The second bead starts on a hill, so the first thing that anyone sees is it rolling to a fifth.
-fn opening_board() -> Board {
-  var opening = Board()
-  _ = opening.add(Bead { pitch: 0, hold: :pinned })
-  _ = opening.add(Bead { pitch: 625 })
-  opening
-}
-
 // Returns none if the line is full.
 pub fn drop(at: Pitch) -> Slot? {
-  claim keeps_pins(old @board.slots, @board.slots)
+  claim keeps_pins(old pinboard.board.slots, pinboard.board.slots)
   claim if result is some(slot) {
-    (old @board.slots)[slot] is none
-      and @board.slots[slot] == Bead { pitch: at }
-      and changes_only(slot, old @board.slots, @board.slots)
+    (old pinboard.board.slots)[slot] is none
+      and pinboard.board.slots[slot] == Bead { pitch: at }
+      and changes_only(slot, old pinboard.board.slots, pinboard.board.slots)
   } else {
-    @board.slots == old @board.slots and every bead in @board.slots { bead is not none }
+    pinboard.board.slots == old pinboard.board.slots
+      and every bead in pinboard.board.slots { bead is not none }
   }
 
-  slot = try @board.add(Bead { pitch: at })
+  var next = pinboard.board
+  slot = try next.add(Bead { pitch: at })
+  pinboard.set(next)
   @last_touched = slot
   slot
 }
 
 pub fn touch(slot: Slot) {
-  claim @board.slots == old @board.slots
+  claim pinboard.board.slots == old pinboard.board.slots
 
-  if not @board.is_pinned(slot) { @last_touched = slot }
+  if not pinboard.board.is_pinned(slot) { @last_touched = slot }
 }
 
 pub fn remove(slot: Slot) {
-  claim @board.slots[slot] is none and changes_only(slot, old @board.slots, @board.slots)
+  claim pinboard.board.slots[slot] is none
+    and changes_only(slot, old pinboard.board.slots, pinboard.board.slots)
 
   let_go_of(slot)
-  @board.remove(slot)
+  pinboard.remove(slot)
   if @last_touched == slot { @last_touched = none }
 }
 
 pub fn toggle_pin(slot: Slot) {
-  claim keeps_pitches(old @board.slots, @board.slots)
-  claim changes_only(slot, old @board.slots, @board.slots)
-  claim if @board.slots[slot] is not none { @board.is_pinned(slot) != old @board.is_pinned(slot) }
+  claim keeps_pitches(old pinboard.board.slots, pinboard.board.slots)
+  claim changes_only(slot, old pinboard.board.slots, pinboard.board.slots)
+  claim if pinboard.board.slots[slot] is not none {
+    pinboard.board.is_pinned(slot) != old pinboard.board.is_pinned(slot)
+  }
 
   let_go_of(slot)
-  @board.toggle_pin(slot)
+  pinboard.toggle_pin(slot)
   touch(slot)
 }
 
 // Moves a bead to the next valley above it, or below it if the direction is -1.
 pub fn hop(slot: Slot, direction: Int) {
-  claim keeps_pins(old @board.slots, @board.slots)
-  claim changes_only(slot, old @board.slots, @board.slots)
+  claim keeps_pins(old pinboard.board.slots, pinboard.board.slots)
+  claim changes_only(slot, old pinboard.board.slots, pinboard.board.slots)
 
-  from = @board.slots[slot]?.pitch else return
-  valleys = Landscape.of(@board, timbre.curve, slot).valleys()
+  from = pinboard.board.slots[slot]?.pitch else return
+  valleys = Landscape.of(pinboard.board, timbre.curve, slot).valleys()
   nearest = valleys.filter(at => (at - from) * direction > 0).min_by(at => (at - from).abs())
-  @board.place(slot, nearest else (from + plain_hop * direction).clamp(pitch.lowest, pitch.highest))
+  var next = pinboard.board
+  next.place(slot, nearest else (from + plain_hop * direction).clamp(pitch.lowest, pitch.highest))
+  pinboard.set(next)
   touch(slot)
   @has_been_moved = true
 }
 
 // A second pointer on the same bead takes it over.
 pub fn grab(pointer: Int, slot: Slot, client_x: F64) {
-  claim keeps_pins(old @board.slots, @board.slots)
-  claim keeps_pitches(old @board.slots, @board.slots)
+  claim keeps_pins(old pinboard.board.slots, pinboard.board.slots)
+  claim keeps_pitches(old pinboard.board.slots, pinboard.board.slots)
 
-  at = @board.slots[slot]?.pitch else return
+  at = pinboard.board.slots[slot]?.pitch else return
   let_go(pointer)
   let_go_of(slot)
   @grips[pointer] = Grip { slot, from: at, client_x }
-  @board.pull(slot, at)
+  var next = pinboard.board
+  next.pull(slot, at)
+  pinboard.set(next)
   touch(slot)
 }
 
 pub fn pull(pointer: Int, hand: Pitch, height: F64) {
-  claim keeps_pins(old @board.slots, @board.slots)
+  claim keeps_pins(old pinboard.board.slots, pinboard.board.slots)
   claim if old @grips.get(pointer)?.slot is some(slot) {
-    changes_only(slot, old @board.slots, @board.slots)
-      and if @board.slots[slot] is some(bead) {
+    changes_only(slot, old pinboard.board.slots, pinboard.board.slots)
+      and if pinboard.board.slots[slot] is some(bead) {
         bead.hold == :pinned or (hand - bead.pitch).abs() <= longest_tether
       }
   } else {
-    @board.slots == old @board.slots
+    pinboard.board.slots == old pinboard.board.slots
   }
 
   grip = @grips.get(pointer) else return
   slot = grip.slot
   @grips[pointer] = Grip { ..grip, height }
-  @board.pull(slot, hand)
-  @board.follow_hand(timbre.curve, slot)
-  if not @board.is_pinned(slot) { @has_been_moved = true }
+  var next = pinboard.board
+  next.pull(slot, hand)
+  next.follow_hand(timbre.curve, slot)
+  pinboard.set(next)
+  if not pinboard.board.is_pinned(slot) { @has_been_moved = true }
 }
 
 pub fn let_go(pointer: Int) {
-  claim keeps_pins(old @board.slots, @board.slots)
-  claim keeps_pitches(old @board.slots, @board.slots)
+  claim keeps_pins(old pinboard.board.slots, pinboard.board.slots)
+  claim keeps_pitches(old pinboard.board.slots, pinboard.board.slots)
   claim if old @grips.get(pointer)?.slot is some(slot) {
-    @board.slots[slot]?.hold is not some(:held(_))
+    pinboard.board.slots[slot]?.hold is not some(:held(_))
   }
 
-  if @grips.swap_remove(pointer) is some(grip) { @board.release(grip.slot) }
+  if @grips.swap_remove(pointer) is some(grip) { release(grip.slot) }
 }
 
 fn let_go_of(slot: Slot) {
-  claim keeps_pins(old @board.slots, @board.slots)
-  claim keeps_pitches(old @board.slots, @board.slots)
+  claim keeps_pins(old pinboard.board.slots, pinboard.board.slots)
+  claim keeps_pitches(old pinboard.board.slots, pinboard.board.slots)
 
   @grips.retain((_, grip) => grip.slot != slot)
-  @board.release(slot)
+  release(slot)
+}
+
+fn release(slot: Slot) {
+  var next = pinboard.board
+  next.release(slot)
+  pinboard.set(next)
 }
 
 // Takes one settling step, in the voice that's heard and that the meter reads.
 fn settle() {
-  claim keeps_pins(old @board.slots, @board.slots)
-  claim @board.roughness(timbre.curve) <= old @board.roughness(timbre.curve)
+  claim keeps_pins(old pinboard.board.slots, pinboard.board.slots)
+  claim pinboard.board.roughness(timbre.curve) <= old pinboard.board.roughness(timbre.curve)
 
-  _ = @board.settle(timbre.curve)
+  var next = pinboard.board
+  _ = next.settle(timbre.curve)
+  pinboard.set(next)
 }
 
 // The slope under a held bead changes as the others roll.
 fn follow_hands() {
   claim every slot: Slot {
-    (old @board.slots)[slot]?.hold is some(:held(_))
-      or @board.slots[slot] == (old @board.slots)[slot]
+    (old pinboard.board.slots)[slot]?.hold is some(:held(_))
+      or pinboard.board.slots[slot] == (old pinboard.board.slots)[slot]
   }
 
-  for _, grip in @grips { @board.follow_hand(timbre.curve, grip.slot) }
+  var next = pinboard.board
+  for _, grip in @grips { next.follow_hand(timbre.curve, grip.slot) }
+  pinboard.set(next)
 }
 
 // A button that's released over another window may never be reported.

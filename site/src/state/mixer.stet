@@ -5,6 +5,7 @@ import ../sound/speaker { Speaker }
 import ../sound/synth { Tone }
 import ./keys
 import ./line
+import ./pinboard
 import ./timbre
 
 const bead_loudness = 0.05
@@ -42,7 +43,7 @@ pub fn set_keys_follow_voice(is_on: Bool) { @keys_follow_voice = is_on }
 fn bead_tones() -> List<Tone> {
   if not @beads_hum { return [] }
   var humming = List<Tone>()
-  for slot, found in line.board.slots {
+  for slot, found in pinboard.board.slots {
     bead = found else continue
     partials = timbre.voice.partials()
     humming.push(Tone { source: :bead(slot), pitch: bead.pitch, partials, loudness: bead_loudness })

@@ -5,11 +5,12 @@ import ../rules/bonds { Bond }
 import ../rules/pitch
 import ../state/ground
 import ../state/line
+import ../state/pinboard
 import ../state/timbre
 import ./geometry { Point, across, down, on_ground }
 
 pub view Arcs() {
-  live all = bonds.among(line.board, timbre.curve).filter(bond => bond.interval() > 0)
+  live all = bonds.among(pinboard.board, timbre.curve).filter(bond => bond.interval() > 0)
 
   <svg
     viewBox="0 0 {geometry.width} {geometry.height}"

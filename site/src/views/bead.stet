@@ -5,6 +5,7 @@ import ../rules/beads { Bead, Slot }
 import ../rules/pitch { Pitch }
 import ../state/ground
 import ../state/line
+import ../state/pinboard
 import ../state/mixer
 import ./geometry { across, down, on_ground }
 
@@ -56,7 +57,7 @@ fn press(slot: Slot, event: KeyEvent) {
 }
 
 fn move(slot: Slot, direction: Int, event: KeyEvent) {
-  if line.board.is_pinned(slot) {
+  if pinboard.board.is_pinned(slot) {
     if not event.repeat { say_pinned(slot) }
   } else if event.shift {
     push(slot, direction)
@@ -69,7 +70,7 @@ fn move(slot: Slot, direction: Int, event: KeyEvent) {
 fn push(slot: Slot, direction: Int) {
   if line.grips.get(arrow_keys)?.slot != slot { line.grab(arrow_keys, slot, 0.0) }
   some(Bead { pitch: at, hold: :held(hand) }) =
-    line.board.slots[slot] else panic("a bead that isn't pinned can be held")
+    pinboard.board.slots[slot] else panic("a bead that isn't pinned can be held")
   next = (hand + push_cents * direction).clamp(pitch.lowest, pitch.highest)
   line.pull(arrow_keys, next, down(on_ground(ground.relief, at).y) / 100.0)
 }
@@ -77,7 +78,7 @@ fn push(slot: Slot, direction: Int) {
 // Beads in unison are piled up so that each can be seen and caught, with the pinned ones beneath.
 fn beads_beneath(slot: Slot, bead: Bead) -> Int {
   var count = 0
-  for other_slot, found in line.board.slots {
+  for other_slot, found in pinboard.board.slots {
     if found is some(other)
         and other.pitch == bead.pitch
         and (other.hold != :pinned, other_slot) < (bead.hold != :pinned, slot) {
@@ -158,7 +159,7 @@ pub view OnRidge(slot: Slot, bead: Bead) {
 
 // The rubber band between a held bead and its hand.
 pub view Tether(grip: line.Grip) {
-  some(Bead { pitch: at, hold: :held(hand) }) = line.board.slots[grip.slot] else return
+  some(Bead { pitch: at, hold: :held(hand) }) = pinboard.board.slots[grip.slot] else return
   height = grip.height else return
   point = on_ground(ground.relief, at)
 

@@ -3,14 +3,15 @@ import ../rules/beads { Slot }
 import ../rules/meetings { Kind, Rung }
 import ../rules/pitch
 import ../state/line
+import ../state/pinboard
 import ../state/timbre
 
 const width = 308.0
 const height = 100.0
 
-live rungs = meetings.rungs(line.board, timbre.voice)
+live rungs = meetings.rungs(pinboard.board, timbre.voice)
 live all_meetings = meetings.among(@rungs)
-live row_count = line.board.slots.count(bead => bead is not none)
+live row_count = pinboard.board.slots.count(bead => bead is not none)
 
 // The picture has room for the highest partial of a bead at the top of the line.
 live top = pitch.highest + (timbre.voice.audible_partials().map(it => it.height).max() else 0)
@@ -22,7 +23,7 @@ fn x_of(rung: Rung) -> F64 {
 fn row_height() -> F64 { height / F64(max(@row_count, 1)) }
 
 fn y_of(slot: Slot) -> F64 {
-  (F64(line.board.slots[..slot].count(bead => bead is not none)) + 0.5) * row_height()
+  (F64(pinboard.board.slots[..slot].count(bead => bead is not none)) + 0.5) * row_height()
 }
 
 fn count(kind: Kind) -> Int { @all_meetings.count(meeting => meeting.kind == kind) }
@@ -39,7 +40,7 @@ pub view Ladder() {
       role="img"
       aria-label="Each bead's overtones, from low to high"
     >
-      for slot, found in line.board.slots key slot {
+      for slot, found in pinboard.board.slots key slot {
         if found is not none {
           <line class="rail slot-{slot}" x1="0" x2={width} y1={y_of(slot)} y2={y_of(slot)}/>
         }

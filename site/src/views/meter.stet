@@ -1,10 +1,11 @@
 // The total roughness of all the beads.
 import ../rules/roughness
 import ../state/line
+import ../state/pinboard
 import ../state/timbre
 
 pub view Meter() {
-  live total = F64(line.board.roughness(timbre.curve)) / F64(roughness.unit)
+  live total = F64(pinboard.board.roughness(timbre.curve)) / F64(roughness.unit)
 
   <dl>
     <dt>"Total roughness"</dt>

@@ -5,12 +5,15 @@ import router
 import widgets/toasts
 import ../rules/scene
 import ../state/line
+import ../state/pinboard
 import ../state/timbre
 
 action copy_link() {
   skip if running
 
-  router.replace("?beads={scene.write_beads(line.board)}&voice={scene.write_voice(timbre.voice)}")
+  router.replace(
+    "?beads={scene.write_beads(pinboard.board)}&voice={scene.write_voice(timbre.voice)}"
+  )
   if await Clipboard.write(window.location.href) {
     toasts.show("Copied a link to these beads and this voice.", kind: :success)
   } else {

@@ -2,6 +2,7 @@
 import ../rules/pitch
 import ../state/coach
 import ../state/line
+import ../state/pinboard
 import ./arcs { Arcs }
 import ./bead
 import ./geometry
@@ -26,7 +27,7 @@ fn drag(event: PointerEvent) {
   some(line.Grip { slot, from, client_x, .. }) = line.grips.get(event.id) else return
   hand = geometry.pitch_beyond(from, (event.client_x - client_x) / event.width)
   line.pull(event.id, hand, (event.y / event.height).clamp(0.0, 1.0))
-  held = line.board.slots[slot] else return
+  held = pinboard.board.slots[slot] else return
   if held.hold == :pinned and (hand - held.pitch).abs() > clear_pull {
     line.let_go(event.id)
     bead.say_pinned(slot)
@@ -49,7 +50,7 @@ pub view Stage() {
       <Arcs/>
       for pointer, grip in line.grips key pointer { <bead.Tether grip={grip}/> }
       <div class="beads">
-        for slot, found in line.board.slots key slot {
+        for slot, found in pinboard.board.slots key slot {
           if found is some(each) { <bead.OnRidge slot={slot} bead={each}/> }
         }
       </div>

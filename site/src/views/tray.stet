@@ -3,6 +3,7 @@ import icons { Icon }
 import ../rules/beads { Bead, Slot }
 import ../rules/pitch
 import ../state/line
+import ../state/pinboard
 import ./bead { name_of }
 
 // A bead that lands this near to another might just roll in with it, which makes no new note.
@@ -15,12 +16,14 @@ pub fn drop_anywhere() {
 }
 
 fn is_open(at: Int) -> Bool {
-  not line.board.slots.any(found => found is some(each) and (each.pitch - at).abs() < elbow_room)
+  not pinboard.board.slots.any(
+    found => found is some(each) and (each.pitch - at).abs() < elbow_room
+  )
 }
 
 pub view Tray() {
   <ul aria-label="Beads" tabindex="-1">
-    for slot, found in line.board.slots key slot {
+    for slot, found in pinboard.board.slots key slot {
       if found is some(each) { <Chip slot={slot} each={each}/> }
     }
     if not line.is_full {

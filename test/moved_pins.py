@@ -1,0 +1,55 @@
+#!/usr/bin/env python3
+"""Adds code that would move a pin to a copy of the project, and expects `stet prove` to refuse it."""
+import pathlib
+import shutil
+import subprocess
+import sys
+import tempfile
+
+PROJECT = pathlib.Path(__file__).resolve().parent.parent
+
+ON_RESIZE = """
+task start_over {
+  loop {
+    await Window.wait_for(["resize"])
+    for pointer in @grips.keys() { let_go(pointer) }
+    %s
+  }
+}
+"""
+
+UNDO_BUTTON = """
+pub view Undo() {
+  var earlier = pinboard.board
+
+  <button on.click={pinboard.set(@earlier)}>"Undo"</button>
+}
+"""
+
+UNPROVED = "It couldn't prove `keeps_pins(@board.slots, next.slots)`"
+
+
+def expect_refusal(file, code, reason, imports=""):
+    with tempfile.TemporaryDirectory() as folder:
+        copy = pathlib.Path(folder, "project")
+        shutil.copytree(PROJECT, copy, ignore=shutil.ignore_patterns(".git", "tmp", "test"))
+        source = copy / "site/src" / file
+        source.write_text(imports + source.read_text("utf-8") + code, "utf-8")
+        run = subprocess.run(["stet", "prove"], cwd=copy, capture_output=True, encoding="utf-8")
+
+    said = run.stdout + run.stderr
+    if run.returncode == 0 or reason not in said:
+        sys.exit(f"Expected a refusal that says {reason!r} for {code}but got:\n{said}")
+
+
+for change, reason in [
+    ("@board = first_board()", "`board` isn't one"),
+    ("pinboard.board = first_board()", "Only a var's own file can change it"),
+    ("pinboard.set(first_board())", UNPROVED),
+    ("pinboard.remove(0)", "never uses Board.remove"),
+    ("pinboard.toggle_pin(0)", "never uses Board.toggle_pin"),
+]:
+    opening = "import ./arrival { first_board }\n" if "first_board" in change else ""
+    expect_refusal("state/line.stet", ON_RESIZE % change, reason, opening)
+
+expect_refusal("views/tray.stet", UNDO_BUTTON, UNPROVED)

@@ -89,6 +89,16 @@ test "the page fits a phone" {
   expect not tab.overflows_horizontally(css("html"))
 }
 
+test "beads at the ends of the line don't widen the page, at any width" {
+  set_time_limit(120s)
+  tab = open_tab("/?beads=p-200_p1570_p1600")
+  tab.press("m")
+  for width in [360, 699, 700, 959, 960, 1280] {
+    tab.resize(width, 740)
+    expect not tab.overflows_horizontally(css("html"))
+  }
+}
+
 test "nothing that's done at random breaks the page" {
   set_time_limit(120s)
   tab = open_at_rest()

@@ -43,6 +43,11 @@
   line-height: 1.3;
 }
 
+/* A bead at an end may hang over the page's margin, but any farther would widen the page. */
+@media (width < 960px) {
+  .frame { overflow: clip; overflow-clip-margin: 10px }
+}
+
 @media (width < 700px) {
   .stage { min-height: 380px }
   .caption { inset-inline: 12px; gap: 10px }

@@ -26,6 +26,12 @@ test "a flute has few valleys, and so uses few keys" {
   expect captured([0], :flute) == [0, 702, 888, 1200]
 }
 
+test "the other presets give these notes" {
+  expect captured([0], :reed) == [0, 342, 435, 583, 725, 884, 1018, 1234, 1467]
+  expect captured([0], :bell) == [0, 316, 434, 498, 558, 702, 884, 932, 1200, 1318, 1516, 1586]
+  expect captured([0], :gong) == [0, 240, 335, 480, 720, 960, 1200, 1440]
+}
+
 test "an empty line has nothing to capture" { expect captured([], :strings) is none }
 
 test "the shallowest valleys go without a key, wherever they are" {

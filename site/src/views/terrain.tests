@@ -1,5 +1,5 @@
 import test_tabs { BrowserTab, css, open_tab, wait }
-import ../helpers { Ear, open_at_rest, valleys }
+import ../helpers { Ear, open_at_rest, pitch_of, valleys }
 import ../sound/speaker { Speaker }
 
 with test_tabs, Speaker = Ear {}
@@ -29,4 +29,38 @@ test "the ground flows to a new voice's shape, and ends up just as if it had ope
   expect tab.attribute(css(".ridge"), "d") != gong
   wait(1s)
   expect tab.attribute(css(".ridge"), "d") == gong
+}
+
+fn notes_captured(link: Str) -> Text {
+  tab = open_tab(link)
+  tab.click("Capture the valleys")
+  expect tab.texts(css(".key strong")).join(" ") == valleys(tab)
+  tab.texts(css(".key .note")).join(", ")
+}
+
+test "a valley at an end of the line, or just inside it, gets its key" {
+  (pin, notes) = each(
+    (
+      "p400",
+      "B♭3 +17, B3 +2, C4 +14, C♯4 −16, E4, G4 +16, A♭4 −14, A4 −2, B4 +2, C♯5 −16, D5 −31, E5",
+    ),
+    (
+      "p399",
+      "B♭3 +16, B3 +1, C4 +13, C♯4 −17, E4 −1, G4 +15, A♭4 −15, A4 −3, B4 +1, C♯5 −17, D5 −32, E5 −1",
+    ),
+    (
+      "p-200",
+      "B♭3, C♯4 −33, C♯4 +16, D4 −14, E♭4 −2, E4 −17, F4 +2, G4 −16, A♭4 −31, B♭4, C♯5 −33, D5 −14",
+    ),
+  )
+  expect notes_captured("/?beads={pin}&voice=strings") == notes
+}
+
+test "an arrow key hops to a valley at an end of the line, however far off that is" {
+  tab = open_tab("/?beads=p400_1369")
+  tab.press_in("Amber bead", "right")
+  expect pitch_of(tab, "Amber") == 1600 and tab.count(css(".bead.restless")) == 0
+  other = open_tab("/?beads=p-200_67")
+  other.press_in("Amber bead", "left")
+  expect pitch_of(other, "Amber") == -200
 }

@@ -1,5 +1,5 @@
 import ./beads { Bead }
-import ./voice { Voice }
+import ./voice { Preset, Voice }
 
 // A landscape that starts with these heights, at the left end of the line, and then stays level.
 pub fn landscape_from(start: [Int]) -> Landscape {
@@ -62,5 +62,31 @@ test "a valley's depth is how far water rises in it" (first: Height, rest: List<
   landscape = landscape_from(heights)
   for at in landscape.valleys() {
     expect landscape.depth(at) == depth_by_flooding(heights, at - pitch.lowest)
+  }
+}
+
+fn landscape_of(pitches: [Int], curve: Curve) -> Landscape {
+  var board = Board()
+  for at in pitches { _ = board.add(Bead { pitch: Pitch(at) }) }
+  Landscape.of(board, curve, none)
+}
+
+// Roughness goes by intervals, so beads that all move together take their valleys with them.
+test "a valley is still one when it's moved to either end of the line, and a slope still isn't" {
+  set_time_limit(120s)
+  curve = Curve.of(Voice.of(each(Preset.all)))
+  beads: List<Int> = each([700], [500, 886], [600, 700, 930])
+  middle = landscape_of(beads, curve)
+  valleys = middle.valleys()
+  for shift in pitch.lowest - beads[0]..=pitch.highest - beads[beads.size - 1] {
+    if shift % 50 != 0 and not valleys.any(at => at + shift is pitch.lowest | pitch.highest) {
+      continue
+    }
+
+    moved = landscape_of(beads.map(at => at + shift), curve)
+    for at in pitch.lowest..=pitch.highest {
+      from = Pitch.of(at - shift) else continue
+      expect moved.is_valley(at) == middle.is_valley(from)
+    }
   }
 }

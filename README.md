@@ -18,11 +18,6 @@ The brief doesn't settle these. Each says what the page does now, and then what 
 1. **Should the beads and the voice be kept?** A reload loses both, or goes back to the link that was
    last copied. One click on a preset replaces a reshaped voice, with no way back. They could be
    saved as the scale is, and the last reshaped voice could stay beside the presets.
-2. **Should a valley at the very end of the line get a key?** With a bead pinned at the left end, the
-   scale has no unison, and with one at E4 it has no octave, though a loose bead comes to rest in
-   each. The landscape could be worked out a cent past each end, to tell those from a mere slope.
-3. **Is any dip a valley?** With few overtones, a dip that's too shallow to see or hear can get a key.
-   A capture could ask for some least depth.
 4. **Which wins on a Dvorak keyboard, a note or a shortcut?** C and ? are in the row that plays notes,
    so only their buttons capture and show the help. Nor does C capture on a Russian keyboard. The
    shortcuts could go by their place, as the notes do.
@@ -64,8 +59,9 @@ scale. Those second ones rest on Stet's model of a page, which is experimental.
   moves anything lowers it. It moves only loose beads, by a cent at most. If it moves nothing, no
   loose bead could get smoother by moving a cent.
 - **The total is the sum over each pair of beads,** counted once, of the roughness of their interval.
-- **The landscape agrees with the total.** Its height is the sum over the other beads, and when one
-  bead moves, the total changes by just the difference in the height of that bead's landscape.
+- **The landscape agrees with the total.** Its height is the sum over the other beads, on the line
+  and for 100 cents past each end. When one bead moves, the total changes by just the difference in
+  the height of that bead's landscape.
 - **A captured scale lists distinct valleys in rising order.** It has 1 to 12 of them, each at least
   25 cents above the last. A valley is left out only for others that are at least as deep: one that's
   nearer than 25 cents, or twelve that take all the keys. A capture is refused exactly when there's
@@ -124,7 +120,10 @@ These hold for the whole page, including code that's added later.
 - **The landscape** is the one felt by the loose bead that was touched last. If that has been pinned
   or removed, it's the one that a new bead would feel. A capture takes the valleys that are labeled.
 - **A pin fixes a bead's pitch.** On the screen it still rides up and down as the ground changes.
-- **Broad, shallow dips count as valleys,** since a bead can rest in one. The ends of the line don't.
+- **Broad, shallow dips count as valleys,** since a bead can rest in one.
+- **A valley may be at an end of the line.** What's a valley, and how deep it is, is judged as though
+  the ground went on for 100 cents past each end. Only pitches on the line count, so a slope that runs
+  off it is no valley. Labels and hops follow this, and a label is always wholly on the stage.
 - **A scale keeps the voice that it was captured in,** unless you ask the keys to use the current one.
   It's shared by the browser's tabs. The beads and the voice start afresh at a reload, or from the
   link if the address is one.

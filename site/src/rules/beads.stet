@@ -1,5 +1,5 @@
 // Beads, and how their roughness adds up.
-import ./pitch { Pitch }
+import ./pitch { Ground, Pitch }
 import ./roughness { Curve }
 
 pub const slot_count = 6
@@ -15,7 +15,7 @@ pub type Slots = [Bead?; 6]
 type Count = Int where 0 <= it <= slot_count
 
 // The roughness between a tone and whatever is in a slot.
-spec fn against(curve: Curve, at: Pitch, found: Bead?) -> Int {
+spec fn against(curve: Curve, at: Ground, found: Bead?) -> Int {
   if found is some(bead) { curve.between(at, bead.pitch) } else { 0 }
 }
 
@@ -23,7 +23,7 @@ spec fn against(curve: Curve, at: Pitch, found: Bead?) -> Int {
 pub spec fn sum_of_others(
   slots: Slots,
   curve: Curve,
-  at: Pitch,
+  at: Ground,
   listener: Slot?,
   count: Count,
 ) -> Int {
@@ -44,7 +44,7 @@ spec fn of_pair(curve: Curve, first: Bead?, second: Bead?) -> Int {
 
 // The roughness between a tone at this pitch and the beads in the first `count` slots, leaving out
 // the listener.
-pub fn felt(slots: Slots, curve: Curve, at: Pitch, listener: Slot?, count: Count) -> Int {
+pub fn felt(slots: Slots, curve: Curve, at: Ground, listener: Slot?, count: Count) -> Int {
   claim result == sum_of_others(slots, curve, at, listener, count)
   decreases count
 

@@ -1,6 +1,6 @@
 // The beads on the pitch line, and the only ways that they can move.
 import ./beads { Bead, Hold, Slot, Slots, changes_only, keeps_pins, keeps_pitches, slot_count }
-import ./pitch { Pitch }
+import ./pitch { Ground, Pitch }
 import ./roughness { Curve }
 
 // The farthest that a slope can keep a held bead from the hand, in cents.
@@ -146,7 +146,7 @@ pub fn Board.roughness(self, curve: Curve) -> Int {
 }
 
 // The roughness between a tone at this pitch and every bead except the listener.
-pub fn Board.felt_at(self, curve: Curve, at: Pitch, listener: Slot?) -> Int {
+pub fn Board.felt_at(self, curve: Curve, at: Ground, listener: Slot?) -> Int {
   claim result == beads.sum_of_others(@slots, curve, at, listener, slot_count)
 
   beads.felt(@slots, curve, at, listener, slot_count)

@@ -1,8 +1,12 @@
-// The roughness that one tone would meet at each pitch on the line, and the valleys in it.
+// The roughness that one tone would meet at each pitch, and the valleys in it.
 import ./beads { Slot }
 import ./board { Board }
-import ./pitch { Pitch }
+import ./pitch { Ground, Pitch }
 import ./roughness { Curve }
+
+const ground_start = pitch.lowest - pitch.margin
+const ground_end = pitch.highest + pitch.margin
+const ground_size = ground_end - ground_start + 1
 
 pub type Landscape {
   heights: List<Int>,
@@ -10,17 +14,17 @@ pub type Landscape {
   // Intervals are named from here. It's the lowest of the beads that shape the landscape.
   pub readonly root: Pitch,
 }
-  claim @heights.size == pitch.span + 1
+  claim @heights.size == ground_size
 
 // What the listener feels from the other beads. With no listener, it's what a new bead would feel.
 pub fn Landscape.of(board: Board, curve: Curve, listener: Slot?) -> Landscape {
-  claim every at: Pitch { result.height(at) == board.felt_at(curve, at, listener) }
+  claim every at: Ground { result.height(at) == board.felt_at(curve, at, listener) }
   claim is_root(result.root, board, listener)
 
   Landscape {
     heights: List.filled_by(
-      pitch.span + 1,
-      step => board.felt_at(curve, pitch.lowest + step, listener),
+      ground_size,
+      step => board.felt_at(curve, ground_start + step, listener),
     ),
     root: root_of(board, listener),
   }
@@ -62,18 +66,19 @@ fn root_of(board: Board, listener: Slot?) -> Pitch {
   shaping.min() else 0
 }
 
-pub fn Landscape.height(self, at: Pitch) -> Int { @heights[at - pitch.lowest] }
+pub fn Landscape.height(self, at: Ground) -> Int { @heights[at - ground_start] }
 
-// Each height as a share of the way from the lowest to the highest, for drawing.
+// Each height on the line as a share of the way from the lowest to the highest, for drawing.
 pub fn Landscape.relief(self) -> List<F64> {
-  (low, high) = (@heights.min() else 0, @heights.max() else 0)
-  @heights.map(height => F64(height - low) / F64(max(high - low, 1)))
+  on_line = @heights[pitch.margin..=pitch.margin + pitch.span]
+  (low, high) = (on_line.min() else 0, on_line.max() else 0)
+  on_line.map(height => F64(height - low) / F64(max(high - low, 1)))
 }
 
-// The ground falls to a valley, and rises after it. If its floor is flat, only the first pitch of
-// that counts. A slope that runs off the end of the line isn't a valley.
+// The ground falls to a valley, and rises after it, either of which may be past an end of the line.
+// If its floor is flat, only the first pitch of that counts.
 pub spec fn Landscape.has_valley_at(self, at: Pitch) -> Bool {
-  at > pitch.lowest and @height(at - 1) > @height(at) and any rise in at + 1..pitch.highest + 1 {
+  @height(at - 1) > @height(at) and any rise in at + 1..ground_end + 1 {
     @height(rise) > @height(at) and every flat in at..rise { @height(flat) == @height(at) }
   }
 }
@@ -81,8 +86,8 @@ pub spec fn Landscape.has_valley_at(self, at: Pitch) -> Bool {
 pub fn Landscape.is_valley(self, at: Pitch) -> Bool {
   claim result == @has_valley_at(at)
 
-  if at == pitch.lowest or @height(at - 1) <= @height(at) { return false }
-  for next in at + 1..=pitch.highest {
+  if @height(at - 1) <= @height(at) { return false }
+  for next in at + 1..=ground_end {
     if @height(next) != @height(at) { return @height(next) > @height(at) }
   }
 
@@ -103,14 +108,14 @@ pub fn Landscape.valleys(self) -> List<Pitch> {
   found
 }
 
-// How far water would rise in a valley before it spilled over into a lower one, or off the line.
+// How far water would rise in a valley before it spilled over into a lower one, or off the ground.
 pub fn Landscape.depth(self, valley: Pitch) -> Int {
   min(@rim(valley, -1), @rim(valley, 1)) - @height(valley)
 }
 
 fn Landscape.rim(self, valley: Pitch, direction: Int) -> Int {
-  var at = valley, rim = @height(valley)
-  while Pitch.of(at + direction) is some(next) and @height(next) >= @height(valley) {
+  var at: Ground = valley, rim = @height(valley)
+  while Ground.of(at + direction) is some(next) and @height(next) >= @height(valley) {
     rim = max(rim, @height(next))
     at = next
   }

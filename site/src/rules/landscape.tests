@@ -1,9 +1,12 @@
 import ./beads { Bead }
 import ./voice { Preset, Voice }
 
-// A landscape that starts with these heights, at the left end of the line, and then stays level.
-pub fn landscape_from(start: [Int]) -> Landscape {
-  heights = List.filled_by(pitch.span + 1, step => start[min(step, start.size - 1)])
+// A landscape that has these heights from some pitch on, and is level before and after them.
+pub fn landscape_from(start: [Int], from: Int = pitch.lowest) -> Landscape {
+  heights = List.filled_by(ground_size, step => {
+    start[(ground_start + step - from).clamp(0, start.size - 1)]
+  })
+
   Landscape { heights, root: 0 }
 }
 
@@ -20,6 +23,24 @@ test "a valley has higher ground on both sides" {
 test "a flat floor is one valley, and a ledge is none" {
   expect valley_steps([5, 3, 3, 3, 4]) == [1]
   expect valley_steps([5, 3, 3, 1, 4]) == [3]
+}
+
+test "a valley may be at an end of the line, but not past it" {
+  end = each(pitch.lowest, pitch.highest)
+  outward = if end == pitch.lowest { -1 } else { 1 }
+  expect landscape_from([5, 3, 4], from: end - 1).valleys() == [Pitch(end)]
+  expect landscape_from([5, 3, 4], from: end - 1 + outward).valleys().is_empty()
+  expect landscape_from(each([5, 4, 3], [3, 4, 5]), from: end - 1).valleys().is_empty()
+}
+
+test "a rim counts up to 100 cents past an end of the line, and no farther" {
+  rising = List.filled_by(401, step => (step - 200).abs())
+  end = Pitch(each(pitch.lowest, pitch.highest))
+  expect landscape_from(rising, from: end - 200).depth(end) == 100
+}
+
+test "the ground past the ends doesn't flatten the relief" {
+  expect landscape_from([90, 0, 30, 10], from: pitch.lowest - 2).relief()[..2] == [1.0, 0.0]
 }
 
 test "a valley is as deep as its lower rim" {
@@ -42,7 +63,8 @@ test "a bead digs no valley in its own landscape, and isn't its root" {
   expect newcomers.root == -90 and newcomers.valleys().has(-90)
 }
 
-// Raises water in a valley a step at a time, until it reaches lower ground or an end of the line.
+// Raises water in a valley a step at a time, until it reaches lower ground or the last of the
+// heights.
 fn depth_by_flooding(heights: [Int], valley: Int) -> Int {
   var level = heights[valley], left = valley, right = valley
   loop {
@@ -59,9 +81,12 @@ type Height = Int where 0 <= it <= 5
 
 test "a valley's depth is how far water rises in it" (first: Height, rest: List<Height>) {
   heights = [Int(first)] + rest.map(height => Int(height))
-  landscape = landscape_from(heights)
-  for at in landscape.valleys() {
-    expect landscape.depth(at) == depth_by_flooding(heights, at - pitch.lowest)
+  for from in [pitch.lowest, pitch.lowest - heights.size / 2, pitch.highest - heights.size / 2] {
+    landscape = landscape_from(heights, from: from)
+    on_ground = heights[max(-300 - from, 0)..min(1701 - from, heights.size)]
+    for at in landscape.valleys() {
+      expect landscape.depth(at) == depth_by_flooding(on_ground, at - max(from, -300))
+    }
   }
 }
 

@@ -12,6 +12,12 @@ pub const span = highest - lowest
 
 pub type Pitch = Int where lowest <= it <= highest
 
+// The ground goes on this far past each end. No bead goes there, but it tells a valley at an end
+// from a slope.
+pub const margin = 100
+
+pub type Ground = Int where lowest - margin <= it <= highest + margin
+
 // The factor by which an interval multiplies a frequency.
 pub fn ratio(cents: Int) -> F64 { (F64(cents) / F64(octave)).exp2() }
 

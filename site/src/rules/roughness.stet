@@ -1,22 +1,25 @@
 // How rough two tones sound together, by Sethares's fit to Plomp and Levelt's listening tests.
-import ./pitch { Pitch }
+import ./pitch { Ground, Pitch }
 import ./voice { Partial, Voice }
 
 // Roughness is a whole number, so that sums of it are exact. This much of it is shown as 1.
 pub const unit = 1_000_000
 
-// The roughness of every interval on the line, for one voice. Each is measured upward from middle
-// C. If it were measured where it's played, higher would always be smoother, and loose beads would
-// creep up the line together.
+// From a bead at one end of the line to where the ground stops at the other.
+const widest_interval = pitch.span + pitch.margin
+
+// The roughness of every interval, for one voice. Each is measured upward from middle C. If it were
+// measured where it's played, higher would always be smoother, and loose beads would creep up the
+// line together.
 pub type Curve { by_cents: List<u32> }
-  claim @by_cents.size == pitch.span + 1
+  claim @by_cents.size == widest_interval + 1
 
 pub fn Curve.of(voice: Voice) -> Curve {
   sines = voice.audible_partials().map(sine_of)
-  Curve { by_cents: List.filled_by(pitch.span + 1, cents => of_interval(sines, cents)) }
+  Curve { by_cents: List.filled_by(widest_interval + 1, cents => of_interval(sines, cents)) }
 }
 
-pub fn Curve.between(self, one: Pitch, other: Pitch) -> Int { @by_cents[(one - other).abs()] }
+pub fn Curve.between(self, one: Ground, other: Pitch) -> Int { @by_cents[(one - other).abs()] }
 
 // Two tones are as rough as the interval between them, whichever is higher and wherever they are.
 pub proof fn goes_by_interval(curve: Curve, one: Pitch, other: Pitch) {
@@ -25,7 +28,8 @@ pub proof fn goes_by_interval(curve: Curve, one: Pitch, other: Pitch) {
   claim curve.between(other, one) == curve.between(one, other)
 }
 
-pub fn Curve.roughest(self) -> Int { @by_cents.max() else 0 }
+// Of the intervals that fit on the line.
+pub fn Curve.roughest(self) -> Int { @by_cents[..=pitch.span].max() else 0 }
 
 // Whether the interval would be rougher if it were a cent wider, or a cent narrower.
 pub fn Curve.dips_between(self, one: Pitch, other: Pitch) -> Bool {

@@ -9,6 +9,8 @@ svg, ol {
   pointer-events: none;
 }
 
+ol { container-type: inline-size }
+
 line, path { vector-effect: non-scaling-stroke }
 
 .semitone { stroke: rgb(255 255 255 / 0.035) }
@@ -32,25 +34,22 @@ line, path { vector-effect: non-scaling-stroke }
 
 .valley:nth-child(even) { bottom: 44px }
 
+/* A label is centered on its line, unless that would take it past an edge of the stage. */
 .valley span {
   position: absolute;
   top: 100%;
-  translate: -50% 0;
+  translate: clamp(2px - var(--across) * 1cqw, -50%, (100 - var(--across)) * 1cqw - 100% - 4px) 0;
   font-size: 0.8rem;
   font-variant-numeric: tabular-nums;
   white-space: nowrap;
 }
 
-.valley.first span { translate: -2px 0 }
-.valley.last span { translate: calc(1px - 100%) 0 }
-
 /* There's no room for labels side by side on a phone, so they're turned to hang. */
 @media (width < 700px) {
   .valley, .valley:nth-child(even) { bottom: 46px }
 
-  .valley span, .valley.first span, .valley.last span {
+  .valley span {
     padding-top: 2px;
-    translate: -50% 0;
     font-size: 0.68rem;
     line-height: 1;
     writing-mode: vertical-rl;

@@ -48,8 +48,7 @@ pub view Valleys() {
       floor = on_ground(ground.relief, at)
       <li
         class="valley"
-        class.first={floor.x < 40}
-        class.last={floor.x > geometry.width - 40}
+        style.--across={across(floor.x)}
         style.left="{across(floor.x)}%"
         style.top="{down(floor.y)}%"
       >

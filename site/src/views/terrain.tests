@@ -64,3 +64,16 @@ test "an arrow key hops to a valley at an end of the line, however far off that 
   other.press_in("Amber bead", "left")
   expect pitch_of(other, "Amber") == -200
 }
+
+test "each label is wholly on the stage, even at an end of the line" {
+  set_time_limit(120s)
+  tab = open_tab("/?beads={each("p400", "p-200", "p1600", "p-156", "p14_p1586&voice=bell")}")
+  for width in [360, 700, 1280] {
+    tab.resize(width, 800)
+    stage = tab.bounding_box(css(".stage"))
+    for label in tab.bounding_boxes(css(".valley span")) {
+      expect stage.x <= label.x and label.x + label.width <= stage.x + stage.width
+      expect label.y + label.height <= stage.y + stage.height
+    }
+  }
+}

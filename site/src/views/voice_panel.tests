@@ -81,3 +81,16 @@ test "the keyboard alone can bend any overtone, and changes no other" {
     expect (after != before[index]) == (index + 1 == number)
   }
 }
+
+test "Yours brings back the reshaped voice that a preset replaced" {
+  tab = open_at_rest()
+  expect tab.is_disabled("Yours")
+  tab.click("Bell")
+  expect tab.is_disabled("Yours")
+  tab.type("Stretch them all", "1260")
+  tab.click("Overtone 2")
+  tab.click("Reed")
+  tab.click("Yours")
+  expect tab.is_visible("Reshaped bell") and tab.value("Stretch them all") == "1260"
+  expect tab.attribute("Overtone 2", "aria-pressed") == "false"
+}

@@ -1,4 +1,5 @@
-import test_tabs { css, open_tab, wait }
+import random
+import test_tabs { BrowserTab, css, open_tab, wait }
 import ../helpers { Ear, open_at_rest, pitch_of, tab_to, valleys }
 import ../sound/speaker { Speaker }
 
@@ -93,4 +94,41 @@ test "Yours brings back the reshaped voice that a preset replaced" {
   tab.click("Yours")
   expect tab.is_visible("Reshaped bell") and tab.value("Stretch them all") == "1260"
   expect tab.attribute("Overtone 2", "aria-pressed") == "false"
+}
+
+// All that the panel shows of the voice.
+fn voice_shown(tab: BrowserTab) -> List<Text> {
+  levels = List.filled_by(8, index => tab.value("Level of overtone {index + 1}"))
+  tab.texts(css(".voice-name")) + tab.texts(css(".multiple")) + levels
+}
+
+type Change = preset | stretch | level | overtone | bend | yours
+
+test "Yours always has the last reshaped voice, however that was made and whatever came after" {
+  set_time_limit(120s)
+  start = each("strings", "gong_1300_50.0_50.0_50.0_50.0_50.0_50.0_50.0_50.0")
+  var rng = random.new(u64(start.size))
+  tab = open_tab("/?beads=&voice={start}")
+  var last: List<Text>? = none
+  for _ in 0..40 {
+    shown = voice_shown(tab)
+    is_reshaped = shown[0].starts_with("Reshaped")
+    if is_reshaped { last = shown }
+    expect tab.is_disabled("Yours") == (last is none)
+    expect (tab.attribute("Yours", "aria-pressed") == "true") == is_reshaped
+    match if is_reshaped and rng.below(2) == 0 { Change.preset } else { Change.all[rng.below(6)] } {
+      :preset => tab.click(Preset.all[rng.below(5)].label)
+      :stretch => tab.type("Stretch them all", ["1200", "1260"][rng.below(2)])
+      :level => tab.type("Level of overtone 3", "{rng.below(101)}")
+      :overtone => tab.click("Overtone 3")
+      :bend => {
+        tab.press_in("Level of overtone 2", "enter")
+        if tab.is_enabled("Bend overtone 2") { tab.type("Bend overtone 2", "40") }
+      }
+      :yours => if last is not none {
+        tab.click("Yours")
+        expect last == voice_shown(tab)
+      }
+    }
+  }
 }

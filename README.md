@@ -31,6 +31,8 @@ The brief doesn't settle these. Each says what the page does now, and then what 
 - **Press an empty spot** to drop another, up to six. Each finger can hold one.
 - **Pin a bead** with its pin button or a double click, or with Space while you hold it on a hill.
 - **Reshape the voice.** Choose a preset, turn overtones down or off, stretch them all, or bend one.
+  **Yours** brings back the reshaped voice that this tab had last, whether it was made by hand or came
+  from a link. It's disabled until there has been one.
 - **Capture the valleys,** and play them on the top row of letters, from Q to ].
 - **Copy link** shares the beads and the voice. **Help** lists the keys for playing without a mouse.
 
@@ -68,6 +70,8 @@ scale. Those second ones rest on Stet's model of a page, which is experimental.
   no valley.
 - **What a capture saves** is the scale of the current landscape, with the current voice. Its root is
   the lowest bead that shapes that landscape.
+- **A preset can't wipe your voice.** While a reshaped voice is in use, it's the one that Yours holds,
+  and changing to a preset leaves Yours as it was. That the button brings it back is only tested.
 - **Each note has one key.** There are as many key caps as a scale can have notes, each with its own
   letter and its own key on the keyboard. Given the keys that are down, the tones that are made for
   them are just those keys' notes.

@@ -3,19 +3,35 @@ import router
 import ../rules/roughness { Curve }
 import ../rules/scene
 import ../rules/voice { Bend, Level, OvertoneIndex, Preset, Stretch, Voice }
+import ../rules/voices { Voices }
 
-pub var voice = scene.read_voice(router.query("voice") else "") else Voice.of(:strings)
+var voices = Voices(scene.read_voice(router.query("voice") else "") else Voice.of(:strings))
+pub live voice = @voices.current
+pub live yours = @voices.yours
 pub live curve = Curve.of(@voice)
 
-pub fn choose(preset: Preset) { @voice = Voice.of(preset) }
+pub fn choose(preset: Preset) { @voices.use(Voice.of(preset)) }
 
-pub fn stretch(to: Stretch) { @voice.stretch = to }
+pub fn choose_yours() {
+  if @yours is some(yours) { @voices.use(yours) }
+}
 
-pub fn bend(index: OvertoneIndex, cents: Bend) { @voice.overtones[index].bend = cents }
+pub fn stretch(to: Stretch) { reshape((edit it) => it.stretch = to) }
 
-pub fn set_level(index: OvertoneIndex, level: Level) { @voice.overtones[index].set_level(level) }
+pub fn bend(index: OvertoneIndex, cents: Bend) {
+  reshape((edit it) => it.overtones[index].bend = cents)
+}
+
+pub fn set_level(index: OvertoneIndex, level: Level) {
+  reshape((edit it) => it.overtones[index].set_level(level))
+}
 
 pub fn toggle(index: OvertoneIndex) {
-  edit overtone = @voice.overtones[index]
-  overtone.is_removed = not overtone.is_removed
+  reshape((edit it) => it.overtones[index].is_removed = not it.overtones[index].is_removed)
+}
+
+fn reshape(change: fn(edit Voice)) {
+  var next = copy @voice
+  change(edit next)
+  @voices.use(next)
 }

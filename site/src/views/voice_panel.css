@@ -18,7 +18,7 @@ header {
 }
 
 .segmented { display: flex; width: 100%; background: var(--night) }
-.segmented button { flex: 1; padding-inline: 0 }
+.segmented button { flex: auto; padding-inline: 0 }
 .segmented button[aria-pressed="true"] { background: #363c66 }
 
 fieldset {

@@ -22,6 +22,13 @@ pub view VoicePanel() {
           {preset.label}
         </button>
       }
+      <button
+        aria-pressed={timbre.yours == timbre.voice}
+        disabled={timbre.yours is none}
+        on.click={timbre.choose_yours()}
+      >
+        "Yours"
+      </button>
     </div>
     <fieldset>
       <legend>"Overtones " <small>"Press a number to remove one."</small></legend>

@@ -1,3 +1,4 @@
+import random
 import test_tabs { BrowserTab, css, open_tab, wait }
 import ./helpers { grab, open_at_rest, pitch_of, point_at }
 
@@ -62,4 +63,48 @@ test "Yours lasts through a reload, and changes neither a pin nor the scale" {
   expect voice_name(tab) == "Reshaped bell" and tab.value("Stretch them all") == "1260"
   expect tab.attribute("Overtone 2", "aria-pressed") == "false"
   expect beads_shown(tab).starts_with("Pearl p0,") and tab.texts(css(".key .note")) == notes
+}
+
+fn work_shown(tab: BrowserTab) -> List<Text> {
+  levels = List.filled_by(8, index => tab.value("Level of overtone {index + 1}"))
+  yours = if tab.is_disabled("Yours") { "no voice of yours" } else { "a voice of yours" }
+  [beads_shown(tab), voice_name(tab), yours, tab.texts(css(".multiple")).join(" ")] + levels
+}
+
+type Step = drop | pin | remove | hop | preset | stretch | level | copy_link | open_link
+
+fn take_step(tab: BrowserTab, step: Step, edit rng: random.Rng) {
+  names = tab.texts(css(".reading strong"))
+  name = names[rng.below(names.size)]
+  match step {
+    :drop => tab.press("n")
+    :pin => tab.click("Pin {name}")
+    :remove => if names.size > 1 { tab.click("Remove {names[0]}") }
+    :hop => tab.press_in("{name} bead", "right")
+    :preset => tab.click(["Reed", "Bell", "Gong"][rng.below(3)])
+    :stretch => tab.type("Stretch them all", "{1100 + 20 * rng.below(10)}")
+    :level => tab.type("Level of overtone 3", "{rng.below(101)}")
+    :copy_link => tab.click("Copy link")
+    :open_link => {
+      tab.visit("/?beads=p130_p640_p1150&voice=flute")
+      expect (beads_shown(tab), voice_name(tab)) == ("Pearl p130, Amber p640, Sky p1150", "Flute")
+    }
+  }
+}
+
+test "a reload changes nothing, whatever came just before it and however the tab was opened" {
+  set_time_limit(120s)
+  address = each("/", "/?beads=p30_p640_1150&voice=gong", "/?voice=reed", "/?beads=oops")
+  var rng = random.new(u64(address.size))
+  var steps = Step.all[..] + Step.all
+  rng.shuffle(edit steps)
+  tab = open_tab(address)
+  tab.set_frame_rate(10)
+  for step in steps {
+    take_step(tab, step, edit rng)
+    wait(300ms)
+    before = work_shown(tab)
+    tab.reload()
+    expect work_shown(tab) == before
+  }
 }

@@ -15,9 +15,6 @@ It's written in Stet, whose pages are experimental. It has only been tried in Ch
 
 The brief doesn't settle these. Each says what the page does now, and then what it could do.
 
-1. **Should the beads and the voice be kept?** A reload loses both, or goes back to the link that was
-   last copied. One click on a preset replaces a reshaped voice, with no way back. They could be
-   saved as the scale is, and the last reshaped voice could stay beside the presets.
 4. **Which wins on a Dvorak keyboard, a note or a shortcut?** C and ? are in the row that plays notes,
    so only their buttons capture and show the help. Nor does C capture on a Russian keyboard. The
    shortcuts could go by their place, as the notes do.
@@ -50,6 +47,8 @@ scale. Those second ones rest on Stet's model of a page, which is experimental.
 - **Code that replaces the board keeps every pin,** whichever event runs it, and whether the new
   board is the first one, an earlier one or any other. It has to call `pinboard.set`, and `stet prove`
   refuses a call that isn't proved to. test/moved_pins.py tries six edits that would lose a pin.
+- **A board that's restored from saved beads** has each in the same slot at the same pitch, with its pin.
+  That a reload finds the beads that were last on show is only tested.
 - **A bead's controls act on that bead alone** when they pin it or remove it. Of the keys that it
   hears, only Enter and Space pin it, only Delete and Backspace remove it, and only arrows make it hop.
 - **Grabbing a bead or letting it go moves nothing.** A drop takes an empty slot, and is refused only
@@ -80,8 +79,9 @@ scale. Those second ones rest on Stet's model of a page, which is experimental.
 
 These hold for the whole page, including code that's added later.
 
-- **Only a capture replaces the saved scale.** It lives in the browser's storage, and no other code
-  can write there. Only the capture button and the shortcut can capture, and it's proved that the
+- **Only a capture replaces the saved scale.** It lives in the browser's storage. The only other code
+  that can write to that saves the tab's work, and is proved to use another area. Only the capture
+  button and the shortcut can capture, and it's proved that the
   shortcut's code runs only once that shortcut has been recognized.
 - **Only a bead's own controls can ask the board to unpin it or remove it,** and only a drag or a
   bead's own keys can ask it to pull or place one.
@@ -90,8 +90,8 @@ These hold for the whole page, including code that's added later.
 
 - The board's var is in state/pinboard.stet, and the compiler lets no other file assign it. An
   assignment that's added to that small file isn't checked, so read any change to it.
-- The check starts once the page has opened. It says nothing of the board that the page opens with,
-  or of code that sends the tab to another address.
+- The check starts once the page has opened. It doesn't say which board the page opens with, so code
+  that saved the wrong beads before a reload, or sent the tab to another address, would get past it.
 - No claim says which event on a bead or a button runs its handler, that C is the capture's shortcut,
   or what a view draws.
 - The claims take the roughness of an interval and the depth of a valley as the code works them out.
@@ -109,6 +109,8 @@ These hold for the whole page, including code that's added later.
 - That each held bead has one pointer on it, and that a pointer only holds a key that exists. Both
   are checked after every event in the page tests.
 - That the keys show the saved scale, and that none stays down once it's let go.
+- That a reload changes no bead and no voice, after any step, and that links and other tabs are kept
+  apart from that. test/history.py tries Back in Chromium.
 - That Tab reaches each overtone's bend, and each tip.
 - That all twelve keys are drawn and go down when they're pressed, and that the scale is read back
   after a reload and in another tab. test/crash.py kills Chromium, and finds the scale afterward.
@@ -129,8 +131,12 @@ These hold for the whole page, including code that's added later.
   the ground went on for 100 cents past each end. Only pitches on the line count, so a slope that runs
   off it is no valley. Labels and hops follow this, and a label is always wholly on the stage.
 - **A scale keeps the voice that it was captured in,** unless you ask the keys to use the current one.
-  It's shared by the browser's tabs. The beads and the voice start afresh at a reload, or from the
-  link if the address is one.
+  It's shared by the browser's tabs.
+- **A reload brings back that tab's beads, pins and voice,** and Yours. They're saved at every change,
+  for that tab alone, and the page says if they can't be. A bead that was held comes back loose, and
+  the landscape is that of the last loose bead in the tray. A new tab starts with the opening scene.
+- **Opening a link shows the link's beads and voice,** in place of the tab's. Once they've changed, the
+  address ends in `#changed`, which is how a reload is told from opening the same link again.
 - **A capture outlasts a crash** once it's two seconds old, and is back a moment after the page opens.
   A scale that an earlier version saved is used until the next capture.
 - **A scale that can't be saved** can still be played until the next reload, and the page says that

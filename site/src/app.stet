@@ -9,6 +9,7 @@ import ./sound/speaker { Speaker, WebAudio }
 import ./state/arrival
 import ./state/keys
 import ./state/line
+import ./state/memory
 import ./state/mixer
 import ./views/bead
 import ./views/help { Help }
@@ -24,8 +25,8 @@ with Speaker = WebAudio {}
 
 const config = site.Config { base: "./" }
 
-// The scale is all that's saved, and nothing but a capture can replace it.
-claim never uses Storage.set except [keys.keep]
+// Only the scale and the tab's work are saved, and nothing but a capture can replace the scale.
+claim never uses Storage.set except [keys.keep, memory.save]
 claim never uses keys.keep except [keys.capture]
 
 // Only the player captures, with the button or with the shortcut.
@@ -34,6 +35,7 @@ claim before capture_by_shortcut() { shortcuts.Listener.press<Shortcut> returned
 
 // Every board but the first comes from another.
 claim never uses Board.new except [arrival.first_board]
+claim never uses Board.restored except [arrival.first_board]
 
 // Every other change to the board is proved to keep its pins, so only these calls can lose one.
 claim never uses Board.toggle_pin except [line.toggle_pin]

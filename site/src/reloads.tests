@@ -1,6 +1,7 @@
 import random
 import test_tabs { BrowserTab, css, open_tab, wait }
-import ./helpers { grab, open_at_rest, pitch_of, point_at }
+import ./helpers { Ear, grab, open_at_rest, pitch_of, point_at }
+import ./sound/speaker { Speaker }
 
 // These use the real speaker, since a page that's being left can't reach a test's own.
 with test_tabs
@@ -65,6 +66,65 @@ test "Yours lasts through a reload, and changes neither a pin nor the scale" {
   expect beads_shown(tab).starts_with("Pearl p0,") and tab.texts(css(".key .note")) == notes
 }
 
+test "opening the link that was last opened or copied shows the link, and keeps Yours" {
+  set_time_limit(120s)
+  tab = open_tab("/?beads=p0_p702&voice=reed")
+  if each(false, true) { tab.click("Copy link") }
+  link = tab.address()
+  tab.click("Remove Pearl")
+  tab.click("Overtone 2")
+  expect tab.address() == "{link}#changed"
+  tab.visit(link)
+  expect (beads_shown(tab), voice_name(tab)) == ("Pearl p0, Amber p702", "Reed")
+  tab.click("Yours")
+  expect voice_name(tab) == "Reshaped reed"
+}
+
+test "marking a link leaves the focus and the scroll alone" {
+  set_time_limit(120s)
+  tab = open_tab("/?beads=p0&voice=reed")
+  tab.resize(360, 400)
+  tab.focus("Overtone 2")
+  place = tab.bounding_box("Overtone 2")
+  tab.press("enter")
+  wait(1s)
+  expect tab.address().ends_with("#changed") and tab.is_focused("Overtone 2")
+  expect tab.bounding_box("Overtone 2") == place
+}
+
+test "a bead that's held at a reload comes back loose, and rolls from there" {
+  set_time_limit(120s)
+  tab = open_at_rest()
+  grab(tab, "Amber")
+  point_at(tab, 1150)
+  tab.reload()
+  wait(2s)
+  expect beads_shown(tab) == "Pearl p0, Amber 1200"
+}
+
+test "an empty line stays empty, and saved work that's damaged is ignored" {
+  set_time_limit(120s)
+  tab = open_at_rest()
+  tab.click("Remove Pearl")
+  tab.click("Remove Amber")
+  tab.reload()
+  expect beads_shown(tab) == ""
+  tab.store(:session, "work", tab.stored(:session, "work").map(it => it.replace("1200", "9999")))
+  tab.reload()
+  wait(2s)
+  expect beads_shown(tab) == "Pearl p0, Amber 702"
+}
+
+test "the page says once that it can't save, and goes on" {
+  set_time_limit(120s)
+  tab = open_at_rest()
+  tab.set_storage_full(true)
+  tab.click("Gong")
+  wait(2s)
+  expect beads_shown(tab) == "Pearl p0, Amber 720"
+  expect tab.count(css(".toast", showing: "Your beads and voice couldn't be saved")) == 1
+}
+
 fn work_shown(tab: BrowserTab) -> List<Text> {
   levels = List.filled_by(8, index => tab.value("Level of overtone {index + 1}"))
   yours = if tab.is_disabled("Yours") { "no voice of yours" } else { "a voice of yours" }
@@ -92,7 +152,8 @@ fn take_step(tab: BrowserTab, step: Step, edit rng: random.Rng) {
   }
 }
 
-test "a reload changes nothing, whatever came just before it and however the tab was opened" {
+test "a reload changes nothing, whatever came just before it and however the tab was opened"
+    with Speaker = Ear {} {
   set_time_limit(120s)
   address = each("/", "/?beads=p30_p640_1150&voice=gong", "/?voice=reed", "/?beads=oops")
   var rng = random.new(u64(address.size))
@@ -103,6 +164,9 @@ test "a reload changes nothing, whatever came just before it and however the tab
   for step in steps {
     take_step(tab, step, edit rng)
     wait(300ms)
+
+    // A page that's silent has nothing to tell the Ear as it's left.
+    if tab.is_visible("Mute") { tab.click("Mute") }
     before = work_shown(tab)
     tab.reload()
     expect work_shown(tab) == before

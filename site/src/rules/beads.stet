@@ -1,4 +1,5 @@
 // Beads, and how their roughness adds up.
+import json { Json }
 import ./pitch { Ground, Pitch }
 import ./roughness { Curve }
 
@@ -11,6 +12,9 @@ pub type Slot = Int where 0 <= it < slot_count
 pub type Hold = loose | held(hand: Pitch) | pinned
 pub data Bead { pitch: Pitch, hold: Hold = :loose }
 pub type Slots = [Bead?; 6]
+
+pub Hold is Json
+pub Bead is Json
 
 type Count = Int where 0 <= it <= slot_count
 

@@ -16,6 +16,18 @@ pub type Board { pub readonly slots: Slots = [none; 6] }
 
 pub fn Board.new() -> Board { Board {} }
 
+// The board that had these beads, after a reload. No hand lasts through that.
+pub fn Board.restored(saved: Slots) -> Board {
+  claim keeps_pins(saved, result.slots) and keeps_pitches(saved, result.slots)
+  claim every slot: Slot {
+    if saved[slot] is some(bead) and bead.hold != :pinned { result.slots[slot]?.hold == Hold.loose }
+  }
+
+  var board = Board { slots: saved }
+  for slot in 0..slot_count { board.release(slot) }
+  board
+}
+
 pub fn Board.is_pinned(self, slot: Slot) -> Bool { @slots[slot]?.hold == Hold.pinned }
 
 // Returns the new bead's slot, or none if the line is full.

@@ -6,8 +6,8 @@ pub type Voices { pub readonly current: Voice, pub readonly yours: Voice? }
   claim if @current.is_reshaped() { @yours == @current }
   claim every method { @current.is_reshaped() or @yours == old @yours }
 
-pub fn Voices.new(current: Voice) -> Voices {
-  Voices { current, yours: if current.is_reshaped() { current } else { none } }
+pub fn Voices.new(current: Voice, earlier: Voice?) -> Voices {
+  Voices { current, yours: if current.is_reshaped() { current } else { earlier } }
 }
 
 pub fn Voices.use(edit self, voice: Voice) {

@@ -1,11 +1,10 @@
 // The voice that the beads hum in.
-import router
 import ../rules/roughness { Curve }
-import ../rules/scene
 import ../rules/voice { Bend, Level, OvertoneIndex, Preset, Stretch, Voice }
 import ../rules/voices { Voices }
+import ./arrival
 
-var voices = Voices(scene.read_voice(router.query("voice") else "") else Voice.of(:strings))
+var voices = Voices(arrival.first_voice(), arrival.last_yours())
 pub live voice = @voices.current
 pub live yours = @voices.yours
 pub live curve = Curve.of(@voice)
@@ -15,6 +14,8 @@ pub fn choose(preset: Preset) { @voices.use(Voice.of(preset)) }
 pub fn choose_yours() {
   if @yours is some(yours) { @voices.use(yours) }
 }
+
+pub fn recall_yours() { @voices = Voices(@voice, arrival.last_yours() else @yours) }
 
 pub fn stretch(to: Stretch) { reshape((edit it) => it.stretch = to) }
 

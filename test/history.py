@@ -1,0 +1,22 @@
+#!/usr/bin/env python3
+"""Goes Back in a real browser, which wakes the earlier page where a page test would load it anew."""
+from support.chromium import expect_texts, open_tab, wait_for
+
+with open_tab() as tab:
+    tab.visit("/?beads=p0_p702&voice=reed")
+    tab.click("Remove Pearl")
+    expect_texts(tab, ".reading", ["AmberG4 +2"])
+    tab.visit("/?beads=p500&voice=bell")
+    expect_texts(tab, ".reading", ["PearlF4"])
+    tab.click("Overtone 2")
+    expect_texts(tab, ".voice-name", ["Reshaped bell"])
+
+    # The reload keeps what the woken page shows, and Yours is the voice that the tab had since.
+    tab.evaluate("history.back()")
+    expect_texts(tab, ".reading", ["AmberG4 +2"])
+    tab.evaluate("window.isOld = true; location.reload()")
+    wait_for("a reload", lambda: tab.evaluate("!window.isOld"), bool)
+    expect_texts(tab, ".reading", ["AmberG4 +2"])
+    expect_texts(tab, ".voice-name", ["Reed"])
+    tab.click("Yours")
+    expect_texts(tab, ".voice-name", ["Reshaped bell"])

@@ -1,5 +1,5 @@
-import test_tabs { css, wait }
-import ../helpers { Ear, open_at_rest, pitch_of, valleys }
+import test_tabs { BrowserTab, css, open_blank_tab, wait }
+import ../helpers { Ear, open_at_rest, pitch_of, valleys, x_at }
 import ../sound/speaker { Speaker }
 
 with test_tabs, Speaker = Ear {}
@@ -45,4 +45,37 @@ test "the page stops rolling once its beads are at rest, and starts again when t
   expect tab.count(css(".total.rolling")) == 1
   wait(2s)
   expect tab.count(css(".total.rolling")) == 0
+}
+
+// Opens the page on a phone, where the first finger drags Amber up the hill near 110 cents.
+fn hold_amber_on_a_hill() -> BrowserTab {
+  tab = open_blank_tab()
+  tab.add_touch_screen()
+  tab.resize(390, 800)
+  tab.visit("/")
+  tab.set_frame_rate(20)
+  wait(2s)
+  tab.finger_down("Amber bead", 23.0, 23.0)
+  tab.finger_move(css(".stage"), x_at(tab, 110), 120.0)
+  wait(200ms)
+  expect 100 < pitch_of(tab, "Amber") < 140
+  tab
+}
+
+fn is_pinned(tab: BrowserTab, name: Str) -> Bool {
+  tab.attribute("Pin {name}", "aria-pressed") == "true"
+}
+
+test "a second finger pins the bead that the first is holding, and one finger unpins it" {
+  set_time_limit(120s)
+  tab = hold_amber_on_a_hill()
+  on_hill = pitch_of(tab, "Amber")
+  tab.finger_down("Pin Amber", 12.0, 12.0, finger: 2)
+  tab.finger_up(finger: 2)
+  tab.finger_up()
+  wait(2s)
+  expect is_pinned(tab, "Amber") and pitch_of(tab, "Amber") == on_hill
+  tab.tap("Pin Amber")
+  wait(2s)
+  expect not is_pinned(tab, "Amber") and pitch_of(tab, "Amber") != on_hill
 }

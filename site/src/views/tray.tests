@@ -1,5 +1,5 @@
 import test_tabs { BrowserTab, css, open_blank_tab, wait }
-import ../helpers { Ear, open_at_rest, pitch_of, valleys, x_at }
+import ../helpers { Ear, grab, open_at_rest, pitch_of, point_at, valleys, x_at }
 import ../sound/speaker { Speaker }
 
 with test_tabs, Speaker = Ear {}
@@ -78,4 +78,42 @@ test "a second finger pins the bead that the first is holding, and one finger un
   tab.tap("Pin Amber")
   wait(2s)
   expect not is_pinned(tab, "Amber") and pitch_of(tab, "Amber") != on_hill
+}
+
+type Holder = finger | mouse | shift
+
+// A browser sends a click for a lone finger's tap, but not for one of two.
+test "each press of a pin button counts once, whatever holds the bead and whichever lets go first" {
+  set_time_limit(120s)
+  (holder, holder_goes_first) = (each(Holder.all), each(false, true))
+  tab = if holder == :finger { hold_amber_on_a_hill() } else { open_at_rest() }
+  if holder == :mouse {
+    grab(tab, "Amber")
+    point_at(tab, 110)
+  } else if holder == :shift {
+    tab.focus("Amber bead")
+    tab.key_down("shift")
+    for _ in 0..10 { tab.press("right") }
+  }
+
+  wait(200ms)
+  on_hill = pitch_of(tab, "Amber")
+  tab.finger_down("Pin Amber", 12.0, 12.0, finger: 2)
+  if not holder_goes_first { tab.finger_up(finger: 2) }
+  match holder {
+    :finger => tab.finger_up()
+    :mouse => tab.pointer_up()
+    :shift => tab.key_up("shift")
+  }
+
+  wait(100ms)
+  if holder_goes_first { tab.finger_up(finger: 2) }
+  wait(1s)
+  expect is_pinned(tab, "Amber") and pitch_of(tab, "Amber") == on_hill
+  tab.press_in("Pin Amber", "enter")
+  expect not is_pinned(tab, "Amber")
+  tab.tap("Pin Amber")
+  expect is_pinned(tab, "Amber")
+  tab.click("Pin Amber")
+  expect not is_pinned(tab, "Amber") and is_pinned(tab, "Pearl")
 }

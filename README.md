@@ -18,15 +18,14 @@ The brief doesn't settle these. Each says what the page does now, and then what 
 4. **Which wins on a Dvorak keyboard, a note or a shortcut?** C and ? are in the row that plays notes,
    so only their buttons capture and show the help. Nor does C capture on a Russian keyboard. The
    shortcuts could go by their place, as the notes do.
-5. **How should a finger pin a bead on a hill?** That takes Space, since a second finger's tap on the
-   pin button does nothing. A long press could do it.
 
 ## How to play
 
 - **Drag a bead.** It clings to its valley and lags on a climb. Let go, and it rolls downhill.
   From the keyboard, hold Shift and press the arrows.
 - **Press an empty spot** to drop another, up to six. Each finger can hold one.
-- **Pin a bead** with its pin button or a double click, or with Space while you hold it on a hill.
+- **Pin a bead** with its pin button or a double click. While you hold it on a hill, press Space, or
+  touch its pin button with another finger.
 - **Reshape the voice.** Choose a preset, turn overtones down or off, stretch them all, or bend one.
   **Yours** brings back the reshaped voice that this tab had last, whether it was made by hand or came
   from a link. It's disabled until there has been one.
@@ -106,6 +105,7 @@ These hold for the whole page, including code that's added later.
   are locked together slide as one, and that the arrows hop to the next valley.
 - That the hand goes just as far as the pointer, wherever the bead was caught, that Shift and the
   arrows drag as a pointer does, and that a slow double click still pins.
+- That a second finger pins a held bead where it is, and that no press of a pin button counts twice.
 - That each held bead has one pointer on it, and that a pointer only holds a key that exists. Both
   are checked after every event in the page tests.
 - That the keys show the saved scale, and that none stays down once it's let go.

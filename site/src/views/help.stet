@@ -19,7 +19,10 @@ pub view Help<T: Copy + Equal + Owned>(commands: [Command<T>], on.close) {
     <h3>"Beads"</h3>
     <ul>
       <li>"Press an empty spot to drop a bead, and drag one to push it uphill."</li>
-      <li>"Double-click a bead to pin it. To pin it on a hill, press Space while you hold it."</li>
+      <li>
+        "Double-click a bead to pin it. To pin it on a hill, hold it there, and press Space or tap "
+        "its pin button with another finger."
+      </li>
       <li>
         "Tab to a bead, and the arrows hop between valleys, Enter pins it and Delete removes it."
       </li>

@@ -1,6 +1,6 @@
 // A row with each bead's pitch and buttons, for those who'd rather not aim at the beads themselves.
 import icons { Icon }
-import ../rules/beads { Bead, Slot }
+import ../rules/beads { Bead, Hold, Slot }
 import ../rules/pitch
 import ../state/line
 import ../state/pinboard
@@ -45,19 +45,37 @@ view Chip(slot: Slot, each: Bead) {
       <strong>{name_of(slot)}</strong>
       <span>{pitch.note_name(each.pitch)}</span>
     </div>
-    <PinButton slot={slot} is_pinned={each.hold == :pinned}/>
+    <PinButton slot={slot} hold={each.hold}/>
     <RemoveButton slot={slot}/>
   </li>
 }
 
 // Each button is a view of its own, so that the claims in app.stet can name it.
-view PinButton(slot: Slot, is_pinned: Bool) {
+view PinButton(slot: Slot, hold: Hold) {
+  // A browser may send no click while another finger is down. So a finger pins a held bead as it
+  // lands, and the click is passed over if one does come.
+  var has_just_pinned = false
+
+  fn land(event: PointerEvent) {
+    @has_just_pinned = event.touch and hold is :held(_)
+    if @has_just_pinned { line.toggle_pin(slot) }
+  }
+
+  fn click(event: PointerEvent) {
+    is_from_keyboard = event.click_count == 0
+    if is_from_keyboard or not @has_just_pinned { line.toggle_pin(slot) }
+    @has_just_pinned = false
+  }
+
+  is_pinned = hold == :pinned
+
   <button
     class="ghost icon small"
     aria-label="Pin {name_of(slot)}"
     aria-pressed={is_pinned}
     data-tip={if is_pinned { "Unpin" } else { "Pin" }}
-    on.click={line.toggle_pin(slot)}
+    on.pointerdown={land(event)}
+    on.click={click(event)}
   >
     <Icon name={icons.pin}/>
   </button>

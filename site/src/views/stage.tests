@@ -261,6 +261,17 @@ test "a double click toggles just that bead's pin, in any landscape and at any p
   }
 }
 
+test "a double click on an empty spot drops one bead, and leaves it loose" {
+  set_time_limit(120s)
+  tab = open_at_rest()
+  point_at(tab, 1010)
+  tab.double_click(css(".stage"))
+  wait(2s)
+  expect tab.count(css(".bead")) == 3
+  expect tab.count(css(".bead.pinned")) == 1
+    and tab.attribute("Pin Pearl", "aria-pressed") == "true"
+}
+
 test "the keyboard alone can push a bead up a hill and pin it there" {
   tab = open_at_rest()
   tab.focus("Amber bead")

@@ -272,6 +272,61 @@ test "a double click on an empty spot drops one bead, and leaves it loose" {
     and tab.attribute("Pin Pearl", "aria-pressed") == "true"
 }
 
+type Twice = quickly | slowly | by_finger
+
+fn press_twice(tab: BrowserTab, how: Twice, x: F64, y: F64) {
+  if how == :quickly {
+    tab.point_at(css(".stage"), x, y)
+    tab.double_click(css(".stage"))
+    return
+  }
+
+  // Nobody hits just the same place twice, and least of all with a finger.
+  for slip in [0.0, 1.0] {
+    if how == :slowly {
+      tab.point_at(css(".stage"), x + slip * 3.0, y)
+      tab.pointer_down()
+      tab.pointer_up()
+      wait(450ms)
+    } else {
+      tab.finger_down(css(".stage"), x + slip * 14.0, y)
+      tab.finger_up()
+      wait(150ms)
+    }
+  }
+}
+
+// At some of these heights, the new bead lands under the pointer and gets the second press.
+test "two presses on an empty spot drop one loose bead, at any height and any pace" {
+  set_time_limit(120s)
+  how = each(Twice.all)
+  tab = open_tab("/?beads=p0")
+  tab.set_frame_rate(10)
+  height = tab.bounding_box(css(".stage")).height
+  for share in [0.2, 0.6, 0.7, 0.8, 0.95] {
+    press_twice(tab, how, x_at(tab, 969), height * share)
+    expect tab.count(css(".bead")) == 2 and tab.count(css(".bead.pinned, .bead.held")) == 1
+    expect tab.is_focused("Amber bead")
+    tab.double_click("Amber bead")
+    expect tab.count(css(".bead.pinned")) == 2
+    tab.click("Remove Amber")
+    wait(1s)
+  }
+}
+
+test "clicks that are apart in place or in time each drop a bead" {
+  set_time_limit(120s)
+  tab = open_tab("/?beads=")
+  for (at, pause) in [(1000, 0ms), (1040, 700ms), (1040, 0ms)] {
+    point_at(tab, at)
+    tab.pointer_down()
+    tab.pointer_up()
+    wait(pause)
+  }
+
+  expect tab.count(css(".bead")) == 3
+}
+
 test "the keyboard alone can push a bead up a hill and pin it there" {
   tab = open_at_rest()
   tab.focus("Amber bead")

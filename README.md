@@ -23,7 +23,8 @@ The brief doesn't settle these. Each says what the page does now, and then what 
 
 - **Drag a bead.** It clings to its valley and lags on a climb. Let go, and it rolls downhill.
   From the keyboard, hold Shift and press the arrows.
-- **Press an empty spot** to drop another, up to six. Each finger can hold one.
+- **Press an empty spot** to drop another, up to six. Each finger can hold one. A double click
+  there drops just one, and leaves it loose.
 - **Pin a bead** with its pin button or a double click. While you hold it on a hill, press Space, or
   touch its pin button with another finger.
 - **Reshape the voice.** Choose a preset, turn overtones down or off, stretch them all, or bend one.
@@ -104,7 +105,8 @@ These hold for the whole page, including code that's added later.
 - That the meter shows the total, that released beads go on rolling until they rest, that those which
   are locked together slide as one, and that the arrows hop to the next valley.
 - That the hand goes just as far as the pointer, wherever the bead was caught, that Shift and the
-  arrows drag as a pointer does, and that a slow double click still pins.
+  arrows drag as a pointer does, that a slow double click still pins, and that one on an empty spot
+  drops one loose bead.
 - That a second finger pins a held bead where it is, and that no press of a pin button counts twice.
 - That each held bead has one pointer on it, and that a pointer only holds a key that exists. Both
   are checked after every event in the page tests.

@@ -3,6 +3,7 @@ import icons { Icon }
 import widgets/toasts
 import ../rules/beads { Bead, Slot }
 import ../rules/pitch { Pitch }
+import ../state/clicks
 import ../state/ground
 import ../state/line
 import ../state/pinboard
@@ -10,9 +11,6 @@ import ../state/mixer
 import ./geometry { across, down, on_ground }
 
 const names: List<Text> = ["Pearl", "Amber", "Sky", "Rose", "Lime", "Violet"]
-
-// This is a little longer than most systems allow between the clicks of a double click.
-const double_click_time = 600ms
 
 // While Shift is down, the arrow keys hold a bead as a pointer would. No real one has this id.
 const arrow_keys = -1
@@ -110,7 +108,7 @@ pub view OnRidge(slot: Slot, bead: Bead) {
     restart if running
 
     @pressed_y = @pressed_y else @point.y
-    await sleep(double_click_time)
+    await sleep(clicks.double_click_time)
     @pressed_y = none
   }
 
@@ -142,7 +140,7 @@ pub view OnRidge(slot: Slot, bead: Bead) {
     style.--shudder="{@shudder}px"
     on.pointerdown={grab(event)}
     on.pointermove={}
-    on.dblclick={line.toggle_pin(slot)}
+    on.dblclick={if not clicks.began_on_empty_spot { line.toggle_pin(slot) }}
     on.focus={line.touch(slot)}
     on.keydown={press(slot, event)}
     on.keyup={if not event.shift { line.let_go(arrow_keys) }}

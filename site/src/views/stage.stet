@@ -1,5 +1,6 @@
 // The pitch line, with its landscape and its beads.
 import ../rules/pitch
+import ../state/clicks
 import ../state/coach
 import ../state/line
 import ../state/pinboard
@@ -15,12 +16,14 @@ import ./tray { Tray }
 const clear_pull = 60
 
 fn drop_under(event: PointerEvent) {
-  if event.button != 0 or not event.target_is_self { return }
-  slot = bead.drop(geometry.pitch_beyond(pitch.lowest, event.x / event.width)) else return
-  line.grab(event.id, slot, event.client_x)
+  if event.button != 0 { return }
+  if clicks.press(event) {
+    slot = bead.drop(geometry.pitch_beyond(pitch.lowest, event.x / event.width)) else return
+    line.grab(event.id, slot, event.client_x)
+  }
 
-  // This keeps the press from moving the focus off the new bead.
-  event.prevent_default()
+  // This keeps either press of a double click from moving the focus off the new bead.
+  if event.target_is_self { event.prevent_default() }
 }
 
 fn drag(event: PointerEvent) {

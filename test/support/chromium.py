@@ -70,9 +70,12 @@ class Chromium:
         name = "(button.ariaLabel ?? button.textContent)"
         self.evaluate(f"{buttons}.find(button => {name} == {json.dumps(label)}).click()")
 
-    def press(self, letter):
+    def key(self, kind, typed, code, shift=False):
+        self.call("Input.dispatchKeyEvent", type=kind, key=typed, code=code, modifiers=8 * shift)
+
+    def press(self, typed, code=None, shift=False):
         for kind in ("keyDown", "keyUp"):
-            self.call("Input.dispatchKeyEvent", type=kind, key=letter, code=f"Key{letter.upper()}")
+            self.key(kind, typed, code or f"Key{typed.upper()}", shift)
 
     def close(self):
         self.process.terminate()

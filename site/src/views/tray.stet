@@ -50,23 +50,12 @@ view Chip(slot: Slot, each: Bead) {
   </li>
 }
 
+// A browser may send no click while another finger is down. So a finger pins a held bead as it
+// lands on the button, and the click is passed over if one does come.
+var just_pinned: Slot? = none
+
 // Each button is a view of its own, so that the claims in app.stet can name it.
 view PinButton(slot: Slot, hold: Hold) {
-  // A browser may send no click while another finger is down. So a finger pins a held bead as it
-  // lands, and the click is passed over if one does come.
-  var has_just_pinned = false
-
-  fn land(event: PointerEvent) {
-    @has_just_pinned = event.touch and hold is :held(_)
-    if @has_just_pinned { line.toggle_pin(slot) }
-  }
-
-  fn click(event: PointerEvent) {
-    is_from_keyboard = event.click_count == 0
-    if is_from_keyboard or not @has_just_pinned { line.toggle_pin(slot) }
-    @has_just_pinned = false
-  }
-
   is_pinned = hold == :pinned
 
   <button
@@ -74,8 +63,15 @@ view PinButton(slot: Slot, hold: Hold) {
     aria-label="Pin {name_of(slot)}"
     aria-pressed={is_pinned}
     data-tip={if is_pinned { "Unpin" } else { "Pin" }}
-    on.pointerdown={land(event)}
-    on.click={click(event)}
+    on.pointerdown={
+      @just_pinned = if event.touch and hold is :held(_) { slot } else { none }
+      if @just_pinned == slot { line.toggle_pin(slot) }
+    }
+    on.click={
+      is_from_keyboard = event.click_count == 0
+      if is_from_keyboard or @just_pinned != slot { line.toggle_pin(slot) }
+      @just_pinned = none
+    }
   >
     <Icon name={icons.pin}/>
   </button>

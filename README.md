@@ -11,14 +11,6 @@ It's written in Stet, whose pages are experimental. It has only been tried in Ch
     stet test --thorough --scripts
     stet release                      # writes the site to site/dist
 
-## Questions for the owner
-
-The brief doesn't settle these. Each says what the page does now, and then what it could do.
-
-4. **Which wins on a Dvorak keyboard, a note or a shortcut?** C and ? are in the row that plays notes,
-   so only their buttons capture and show the help. Nor does C capture on a Russian keyboard. The
-   shortcuts could go by their place, as the notes do.
-
 ## How to play
 
 - **Drag a bead.** It clings to its valley and lags on a climb. Let go, and it rolls downhill.
@@ -73,7 +65,7 @@ scale. Those second ones rest on Stet's model of a page, which is experimental.
   and changing to a preset leaves Yours as it was. That the button brings it back is only tested.
 - **Each note has one key.** There are as many key caps as a scale can have notes, each with its own
   letter and its own key on the keyboard. Given the keys that are down, the tones that are made for
-  them are just those keys' notes.
+  them are just those keys' notes. A press that's taken as a note never runs a shortcut.
 
 ### Checked by the compiler
 
@@ -113,6 +105,7 @@ These hold for the whole page, including code that's added later.
 - That the keys show the saved scale, and that none stays down once it's let go.
 - That a reload changes no bead and no voice, after any step, and that links and other tabs are kept
   apart from that. test/history.py tries Back in Chromium.
+- Which key runs which shortcut. test/layouts.py tries the letter rows of five keyboards in Chromium.
 - That Tab reaches each overtone's bend, and each tip.
 - That all twelve keys are drawn and go down when they're pressed, and that the scale is read back
   after a reload and in another tab. test/crash.py kills Chromium, and finds the scale afterward.
@@ -143,7 +136,9 @@ These hold for the whole page, including code that's added later.
   A scale that an earlier version saved is used until the next capture.
 - **A scale that can't be saved** can still be played until the next reload, and the page says that
   it wasn't saved.
-- **The keys go by their place** on the keyboard, and are labeled as on a US one.
+- **The keys go by their place** on the keyboard, and are labeled as on a US one. A note key always
+  plays its note. Outside that row, each of the four shortcuts works by its letter, and also by its
+  place on a US keyboard. If those mean different shortcuts, the letter wins.
 - **Sound** starts at the first touch, stops while the tab is hidden, and needs https or localhost.
 
 ## The code

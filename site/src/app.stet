@@ -31,7 +31,11 @@ claim never uses keys.keep except [keys.capture]
 
 // Only the player captures, with the button or with the shortcut.
 claim never uses keys.capture except [keyboard.CaptureButton, capture_by_shortcut]
+
 claim before capture_by_shortcut() { shortcuts.Listener.press<Shortcut> returned some(:capture) }
+
+// A key that plays a note is never a shortcut too.
+claim before shortcuts.Listener.press(_, _, _) { keyboard.key_down returned false }
 
 // Every board but the first comes from another.
 claim never uses Board.new except [arrival.first_board]
@@ -62,9 +66,25 @@ const commands: List<Command<Shortcut>> = [
 var shortcut_listener = shortcuts.Listener()
 var shows_help = false
 
+// What a US keyboard types at the shortcuts' places.
+table typed_in_us(code: Str, shift: Bool) -> Str? {
+  "KeyN"  | false => "n"
+  "KeyC"  | false => "c"
+  "KeyM"  | false => "m"
+  "Slash" | true  => "?"
+  _       | _     => none
+}
+
+// A key whose letter is no shortcut counts as the one that a US keyboard has in its place.
+fn by_letter_or_place(event: KeyEvent) -> KeyEvent {
+  is_shortcut = commands.any(command => shortcuts.keys_of(event) == command.keys)
+  if is_shortcut or event.ctrl or event.meta or event.alt { return event }
+  KeyEvent { ..event, key: typed_in_us(event.code, event.shift) else event.key }
+}
+
 fn key_down(event: KeyEvent) {
   if keyboard.key_down(event) or event.repeat { return }
-  shortcut = @shortcut_listener.press(event, commands) else return
+  shortcut = @shortcut_listener.press(by_letter_or_place(event), commands) else return
   match shortcut {
     :drop => tray.drop_anywhere()
     :capture => capture_by_shortcut()

@@ -51,6 +51,8 @@ test "the shortcuts do what the help says" {
   tab = open_at_rest()
   tab.press("?")
   expect tab.is_visible("Why notes attract") and tab.is_visible("Turn the sound on or off")
+  expect tab.has_text(css(".help"), "also by its place on a US keyboard")
+  expect tab.has_text(css(".help"), "tap its pin button with another finger")
   tab.click("Close")
   tab.press("m")
   expect pitches_heard() == [0, 702]

@@ -32,6 +32,10 @@ pub view Help<T: Copy + Equal + Owned>(commands: [Command<T>], on.close) {
     <p>"To bend an overtone, first click its bar, or tab to that and press Enter."</p>
     <h3>"Keys"</h3>
     <p>"The top row of letters, from Q to ], plays the captured scale."</p>
+    <p>
+      "Outside that row, each shortcut below works by its letter, and also by its place on a US "
+      "keyboard."
+    </p>
     <shortcuts.Sheet commands={commands}/>
     <footer><button on.click={on.close()}>"Close"</button></footer>
   </dialog.Dialog>

@@ -62,7 +62,8 @@ scale. Those second ones rest on Stet's model of a page, which is experimental.
 - **What a capture saves** is the scale of the current landscape, with the current voice. Its root is
   the lowest bead that shapes that landscape.
 - **A preset can't wipe your voice.** While a reshaped voice is in use, it's the one that Yours holds,
-  and changing to a preset leaves Yours as it was. That the button brings it back is only tested.
+  and choosing a preset leaves Yours as it was. That the button brings it back, and that it lasts
+  through a reload, is only tested.
 - **Each note has one key.** There are as many key caps as a scale can have notes, each with its own
   letter and its own key on the keyboard. Given the keys that are down, the tones that are made for
   them are just those keys' notes. A press that's taken as a note never runs a shortcut.
@@ -73,8 +74,8 @@ These hold for the whole page, including code that's added later.
 
 - **Only a capture replaces the saved scale.** It lives in the browser's storage. The only other code
   that can write to that saves the tab's work, and is proved to use another area. Only the capture
-  button and the shortcut can capture, and it's proved that the
-  shortcut's code runs only once that shortcut has been recognized.
+  button and the shortcut can capture, and it's proved that the shortcut's code runs only once that
+  shortcut has been recognized.
 - **Only a bead's own controls can ask the board to unpin it or remove it,** and only a drag or a
   bead's own keys can ask it to pull or place one.
 
@@ -82,8 +83,9 @@ These hold for the whole page, including code that's added later.
 
 - The board's var is in state/pinboard.stet, and the compiler lets no other file assign it. An
   assignment that's added to that small file isn't checked, so read any change to it.
-- The check starts once the page has opened. It doesn't say which board the page opens with, so code
-  that saved the wrong beads before a reload, or sent the tab to another address, would get past it.
+- The check on the board starts once the page has opened. It doesn't say which board the page opens
+  with, so code that saved the wrong beads before a reload, or sent the tab to another address, would
+  get past it.
 - No claim says which event on a bead or a button runs its handler, that C is the capture's shortcut,
   or what a view draws.
 - The claims take the roughness of an interval and the depth of a valley as the code works them out.
@@ -149,6 +151,8 @@ These hold for the whole page, including code that's added later.
 | sound/ | The synthesizer, which runs on the audio thread, and the port that reaches it |
 | state/ | The page's vars, and the tasks that move them on in time |
 | views/ | What's drawn, with its handlers, styles and page tests |
+
+The scripts in test/ try what a page test can't, such as a crash or another keyboard.
 
 The page uses Stet's look, icons, dialog, toasts, tooltips and shortcuts. The scale's keys don't go
 through the shortcuts, which don't report a key's release. It leaves out extra/gestures, which merges

@@ -9,12 +9,17 @@ pub live voice = @voices.current
 pub live yours = @voices.yours
 pub live curve = Curve.of(@voice)
 
-pub fn choose(preset: Preset) { @voices.use(Voice.of(preset)) }
+pub fn choose(preset: Preset) {
+  claim @voices.yours == old @voices.yours
+
+  @voices.use(Voice.of(preset))
+}
 
 pub fn choose_yours() {
   if @yours is some(yours) { @voices.use(yours) }
 }
 
+// Another page in this tab may have had a reshaped voice since this one did.
 pub fn recall_yours() { @voices = Voices(@voice, arrival.last_yours() else @yours) }
 
 pub fn stretch(to: Stretch) { reshape((edit it) => it.stretch = to) }

@@ -23,7 +23,37 @@ It's written in Stet, whose pages are experimental. It has only been tried in Ch
   **Yours** brings back the reshaped voice that this tab had last, whether it was made by hand or came
   from a link. It's disabled until there has been one.
 - **Capture the valleys,** and play them on the top row of letters, from Q to ].
+- **Keep** puts the chosen scale on a shelf, where one press chooses it again. **Copy scale link** sends
+  it, and **Export** downloads it as a Scala tuning for a synthesizer.
 - **Copy link** shares the beads and the voice. **Help** lists the keys for playing without a mouse.
+
+## Keeping, sending and exporting scales
+
+- **A kept scale's notes, root and voice never change,** and it stays on the shelf until you remove it,
+  whatever other tabs do. Only a capture changes Latest capture. Nothing in this section changes the
+  tab's beads, pins, voice or Yours.
+- **Keep** copies the chosen scale to the end of the shelf, and leaves the choice alone. The copy gets its
+  voice's name, or its link's. If that's taken, the lowest free number from 2 follows, and the name is cut
+  short to fit. If the same notes, root and voice are there already, the page says under which name.
+- **Tabs share the shelf.** A change that's two seconds old outlasts a crash, and the page says if one
+  can't be saved. If two tabs take one name at the same moment, the later scale on the shelf is shown with
+  a number. A scale that one tab renames just as another removes it may stay.
+- **The choice is the tab's own,** and lasts through reloads and links to beads. The keys, their marks and
+  Play it through follow it, and a held key moves to its new note or falls silent. A tab is on Latest
+  capture when it's new, after it captures, and when the scale that it was playing goes.
+- **A name** is one line of 1 to 40 characters, once outer spaces are trimmed, and differs from the shelf's
+  others, ignoring case. A letter with its accents, or an emoji, is one character. A tab or any other
+  control character is refused. Removing a scale asks first.
+- **A scale's link** gives back exactly its name, notes, root and voice. Latest capture goes by its voice's
+  name. Opening the link lists the scale first, in that tab alone, and chooses it. The address then goes
+  back to what it was, which is how a reload is told from opening the link again.
+- **A link's scale stays** until the tab opens another link of any kind: to a scale, to beads, or damaged.
+- **A damaged link offers no scale,** and the page says so. That covers a link that's cut short, a bad name,
+  and notes that break a scale's limits on count, range, order or spacing. **Whether a link's notes were
+  really valleys can't be known,** since anyone can edit a link, and it doesn't carry the beads.
+- **Export** writes NAME.scl, with each note above From, up to and including To. Those start as the root and
+  the note one stretch of the scale's own voice above it, if both have keys, and otherwise as the lowest
+  and highest keys. To has to be above From, so a scale of one note can't be exported.
 
 ## The rules, and how they're kept
 
@@ -127,12 +157,13 @@ These hold for the whole page, including code that's added later.
 - **A valley may be at an end of the line.** What's a valley, and how deep it is, is judged as though
   the ground went on for 100 cents past each end. Only pitches on the line count, so a slope that runs
   off it is no valley. Labels and hops follow this, and a label is always wholly on the stage.
+- **Labels can always be read.** A key's beam stops above them, and on a phone close ones move apart.
 - **A scale keeps the voice that it was captured in,** unless you ask the keys to use the current one.
-  It's shared by the browser's tabs.
+  Latest capture is shared by the browser's tabs.
 - **A reload brings back that tab's beads, pins and voice,** and Yours. They're saved at every change,
   for that tab alone, and the page says if they can't be. A bead that was held comes back loose, and
   the landscape is that of the last loose bead in the tray. A new tab starts with the opening scene.
-- **Opening a link shows the link's beads and voice,** in place of the tab's. Once they've changed, the
+- **Opening a link to beads shows its beads and voice,** in place of the tab's. Once they've changed, the
   address ends in `#changed`, which is how a reload is told from opening the same link again.
 - **A capture outlasts a crash** once it's two seconds old, and is back a moment after the page opens.
   A scale that an earlier version saved is used until the next capture.

@@ -20,6 +20,21 @@ pub type Scale {
 
 pub Scale is Json
 
+// For notes that come from elsewhere, and needn't be valleys. Returns none if they break a limit.
+pub fn Scale.of(pitches: [Pitch], root: Pitch, voice: Voice) -> Scale? {
+  claim (result is not none) == (1 <= pitches.size <= key_count and is_spaced(pitches))
+  claim if result is some(scale) {
+    scale.pitches == pitches and scale.root == root and scale.voice == voice
+  }
+
+  if pitches.is_empty() or pitches.size > key_count { return none }
+  for key in 1..pitches.size {
+    if pitches[key] - pitches[key - 1] < least_step { return none }
+  }
+
+  Scale { pitches, root, voice }
+}
+
 // Returns none if there's no valley to capture.
 pub fn Scale.capture(landscape: Landscape, voice: Voice) -> Scale? {
   claim (result is none) == not any at: Pitch { landscape.has_valley_at(at) }

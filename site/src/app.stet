@@ -25,8 +25,8 @@ with Speaker = WebAudio {}
 
 const config = site.Config { base: "./" }
 
-// Only the scale and the tab's work are saved, and nothing but a capture can replace the scale.
-claim never uses Storage.set except [keys.keep, memory.save]
+// Nothing but a capture can replace the latest capture. Files, such as the shelf's, are kept apart.
+claim never uses Storage.set except [keys.keep, memory.save, Storage.set_file]
 claim never uses keys.keep except [keys.capture]
 
 // Only the player captures, with the button or with the shortcut.

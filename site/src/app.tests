@@ -100,9 +100,3 @@ test "beads at the ends of the line don't widen the page, at any width" {
     expect not tab.overflows_horizontally(css("html"))
   }
 }
-
-test "nothing that's done at random breaks the page" {
-  set_time_limit(120s)
-  tab = open_at_rest()
-  tab.run_random_steps(80)
-}

@@ -48,6 +48,29 @@ pub fn tab_to(tab: BrowserTab, target: Str) {
   panic("Tab never reached {target}")
 }
 
+// With one bead pinned at 0 and no other, this captures the preset's own scale.
+pub fn capture(tab: BrowserTab, preset: Str) {
+  tab.click(preset)
+  tab.click("Capture the valleys")
+}
+
+pub fn capture_and_keep(tab: BrowserTab, preset: Str) {
+  capture(tab, preset)
+  tab.click("Keep")
+}
+
+// The list of scales, with a star after the chosen one.
+pub fn scales_listed(tab: BrowserTab) -> Text {
+  chosen = tab.texts(css(".scales [aria-pressed='true']"))
+  tab.texts(css(".scales .choose"))
+    .map(name => if chosen.has(name) { "{name}*" } else { name })
+    .join(", ")
+}
+
+pub fn key_notes(tab: BrowserTab) -> Text { tab.texts(css(".key .note")).join(", ") }
+
+pub const gong_notes = "C4, D4 +40, E♭4 +35, F4 −20, G4 +20, B♭4 −40, C5, D5 +40"
+
 pub data Ear {}
 
 pub Ear is Speaker {
@@ -60,3 +83,17 @@ pub Ear is Speaker {
 pub fn heard() -> List<Tone> { Speaker.play.calls.last()?.args.tones else [] }
 
 pub fn pitches_heard() -> List<Int> { heard().map(tone => Int(tone.pitch)) }
+
+pub fn keys_heard() -> List<Int> {
+  heard().filter(tone => tone.source is :key(_)).map(tone => Int(tone.pitch))
+}
+
+// Holds down the whole row of letters, and gives what they play.
+pub fn notes_played(tab: BrowserTab) -> List<Int> {
+  letters = "q w e r t y u i o p [ ]".words().list()
+  for letter in letters { tab.key_down(letter) }
+  played = keys_heard()
+  for letter in letters { tab.key_up(letter) }
+  wait(200ms)
+  played
+}

@@ -172,3 +172,9 @@ test "a reload changes nothing, whatever came just before it and however the tab
     expect work_shown(tab) == before
   }
 }
+
+test "nothing that's done at random breaks the page" {
+  set_time_limit(120s)
+  tab = open_at_rest()
+  tab.run_random_steps(80)
+}

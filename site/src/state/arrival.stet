@@ -6,10 +6,11 @@ import ../rules/beads { Bead, Slots }
 import ../rules/board { Board }
 import ../rules/scene
 import ../rules/voice { Voice }
+import ./choice { Source }
 
 pub const work_key = "work"
 
-pub data Work { address: Text, slots: Slots, voice: Voice, yours: Voice? }
+pub data Work { address: Text, slots: Slots, voice: Voice, yours: Voice?, source: Source = :latest }
 pub Work is Json { is_saved = true }
 
 fn saved_work() -> Work? { json.try_decode<Work>(try Storage.get(:session, work_key)) }
@@ -30,6 +31,8 @@ pub fn first_voice() -> Voice {
 
 // This stays with the tab, whatever links it opens.
 pub fn last_yours() -> Voice? { saved_work()?.yours }
+
+pub fn last_source() -> Source { saved_work()?.source else :latest }
 
 fn linked_board() -> Board? { scene.read_beads(try router.query("beads")) }
 

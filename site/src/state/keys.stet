@@ -1,7 +1,8 @@
-// The captured scale, and which of its keys are down.
+// The latest capture, and which of the chosen scale's keys are down.
 import json { Json }
 import storage
 import ../rules/scale { Scale }
+import ./choice
 import ./line
 import ./timbre
 
@@ -27,9 +28,10 @@ pub live captured = if @saved.found is none and not @saved.is_unreadable {
   @saved.value.scale
 }
 
-live note_count = @captured?.pitches.size else 0
+live note_count = choice.scale?.pitches.size else 0
 
 var held = Map<Finger, Int>()
+pub live is_pointed_at = @held.any((finger, _) => finger is :pointer(_))
 
 // Only a key's button hears a pointer let go of it, so a key that had none would stay down.
 tested claim every finger, key in @held { finger is :typing(_) or key < @note_count }
@@ -40,11 +42,12 @@ pub fn capture() -> Bool {
 
   new = Scale.capture(line.landscape, timbre.voice) else return false
   keep(new)
+  choice.choose(:latest)
   run_up.stop()
   true
 }
 
-// This is the only code that changes the scale.
+// This is the only code that changes the latest capture.
 fn keep(new: Scale) {
   // It's the scale of the landscape that's on show, in the voice that made it.
   proved require Scale.capture(line.landscape, timbre.voice) == new
@@ -71,11 +74,12 @@ pub action ring(key: Int) {
   await sleep(shortest_note)
 }
 
-// Plays each key in turn.
+// Plays each key in turn, of whichever scale is chosen by then.
 pub action run_up() {
   restart if running
 
-  for key in 0..@note_count {
+  for key in 0..scale.key_count {
+    if key >= @note_count { return }
     ring(key)
     await sleep(run_pace)
   }

@@ -1,8 +1,9 @@
-// Saves this tab's beads and voice at every change, so that a reload can bring them back.
+// Saves this tab's beads, voice and choice of scale at every change, for a reload to bring back.
 import json
 import router
 import widgets/toasts
 import ./arrival { Work }
+import ./choice
 import ./pinboard
 import ./timbre
 
@@ -18,17 +19,17 @@ fn save() {
   claim before Storage.set(area, _, _) { area == :session }
 
   (slots, voice) = @scene
-  work = Work { address: router.url, slots, voice, yours: timbre.yours }
+  work = Work { address: router.url, slots, voice, yours: timbre.yours, source: choice.source }
   is_saved = Storage.set(:session, arrival.work_key, json.encode(work))
   if not is_saved and not @has_failed {
-    toasts.show("Your beads and voice couldn't be saved, so a reload will lose them.")
+    toasts.show("Your beads and voice couldn't be saved, so a reload will lose them and your choice of scale.")
   }
 
   @has_failed = not is_saved
 }
 
 task keep_saving {
-  restart on @scene, timbre.yours, router.url
+  restart on @scene, timbre.yours, choice.source, router.url
 
   loop {
     save()
@@ -36,6 +37,7 @@ task keep_saving {
     // Back can wake this page after another in the same tab has saved its own work.
     await Window.wait_for(["pageshow"])
     timbre.recall_yours()
+    choice.recall()
   }
 }
 

@@ -3,6 +3,7 @@ import ../rules/scale { Scale }
 import ../rules/voice { Voice }
 import ../sound/speaker { Speaker }
 import ../sound/synth { Tone }
+import ./choice
 import ./keys
 import ./line
 import ./pinboard
@@ -53,9 +54,9 @@ fn bead_tones() -> List<Tone> {
 }
 
 fn key_tones() -> List<Tone> {
-  captured = keys.captured else return []
+  chosen = choice.scale else return []
   down = List.filled_by(scale.key_count, key => key).filter(key => keys.is_down(key))
-  tones_of(captured, if @keys_follow_voice { timbre.voice } else { captured.voice }, down)
+  tones_of(chosen, if @keys_follow_voice { timbre.voice } else { chosen.voice }, down)
 }
 
 fn tones_of(captured: Scale, voice: Voice, down: [Int]) -> List<Tone> {

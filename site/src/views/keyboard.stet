@@ -1,11 +1,13 @@
-// The captured scale, as a row of keys.
+// The chosen scale, as a row of keys.
 import icons { Icon }
 import widgets/toasts
 import ../rules/pitch { Pitch }
 import ../rules/scale { Scale }
+import ../state/choice
 import ../state/keys
 import ../state/mixer
 import ./geometry { across, x_of }
+import ./scales
 
 // The top row of letters. Keys go by their place, so they rise from left to right in any layout.
 table Cap | code: Str      | letter: Str {
@@ -78,18 +80,20 @@ pub view Keyboard() {
   <section class="panel" aria-labelledby="scale">
     <header>
       <h2 id="scale">"Scale"</h2>
-      <p class="summary" role="status">{summary(keys.captured)}</p>
+      <p class="summary" role="status">{summary(choice.scale)}</p>
+      <scales.Actions/>
       <CaptureButton/>
     </header>
     <div class="keys">
       for key, cap in Cap.all key key {
-        if keys.captured is some(captured) and captured.pitches.get(key) is some(at) {
-          <Key index={key} at={at} root={captured.root}/>
+        if choice.scale is some(chosen) and chosen.pitches.get(key) is some(at) {
+          <Key index={key} at={at} root={chosen.root}/>
         } else {
           <div class="unused" aria-hidden="true">{cap.letter}</div>
         }
       }
     </div>
+    <scales.ScaleList/>
     <Options/>
   </section>
 }
@@ -101,8 +105,8 @@ view CaptureButton() {
   </button>
 }
 
-fn summary(captured: Scale?) -> Text {
-  found = captured else return "Capture the valleys, and each one gets a key."
+fn summary(chosen: Scale?) -> Text {
+  found = chosen else return "Capture the valleys, and each one gets a key."
   "{found.pitches.size.with_noun("note", "notes")} from {found.voice.name()}"
 }
 
@@ -130,7 +134,7 @@ view Options() {
   tip = "Hear how the scale suits a voice that it wasn't made for"
 
   <footer>
-    <button class="ghost small" disabled={keys.captured is none} on.click={play_through()}>
+    <button class="ghost small" disabled={choice.scale is none} on.click={play_through()}>
       <Icon name={icons.play}/>"Play it through"
     </button>
     <label>
@@ -155,11 +159,11 @@ view Options() {
   </footer>
 }
 
-// Marks the captured pitches on the stage, where they stay even when the valleys move away.
+// Marks the chosen scale's pitches on the stage, where they stay even when the valleys move away.
 pub view Marks() {
-  captured = keys.captured else return
+  chosen = choice.scale else return
 
-  for key, at in captured.pitches key key {
+  for key, at in chosen.pitches key key {
     <div class="mark" class.down={keys.is_down(key)} style.left="{across(x_of(at))}%"></div>
   }
 }

@@ -1,0 +1,37 @@
+// The kept scales, which the browser's tabs share. No other file can reach `saved`, so every change
+// comes through these functions. No claim would see a call of `@saved` that's added here.
+import storage
+import ../rules/names { Name }
+import ../rules/shelf { Entry, Kept, Named }
+
+// The usual notice can be dismissed, and then says nothing of the next change that isn't saved.
+live saved = storage.records<Kept>("shelf", shows_notice: false)
+
+pub live entries = shelf.listed(@saved.all)
+pub live is_loading = @saved.is_loading
+pub live has_failed = @saved.has_failed
+
+// Until this holds, a scale that isn't listed may still be on the shelf.
+pub live is_read = not @saved.is_loading and not @saved.is_unavailable
+
+pub fn find(id: Str) -> Entry? { @entries.first_where(entry => entry.id == id) }
+
+pub type Keeping = added(Name) | already_there(Name) | unread
+
+pub fn keep(offered: Named) -> Keeping {
+  if not @is_read { return :unread }
+  id = shelf.id_of(offered.scale)
+  if find(id) is some(entry) { return :already_there(entry.name) }
+  kept = shelf.at_end(@saved.all, offered)
+  write(id, kept)
+  :added(kept.name)
+}
+
+fn write(id: Str, kept: Kept) {
+  // Whatever calls this has to prove that it changes no kept scale, nor its place.
+  proved require if @saved.all.get(id) is some(was) {
+    kept.scale == was.scale and kept.place == was.place
+  }
+
+  @saved.set(id, kept)
+}

@@ -1,0 +1,56 @@
+// The scales that can be chosen, and what can be done with the chosen one.
+import icons { Icon }
+import widgets/toasts
+import ../state/choice { Source }
+import ../state/keys
+import ../state/library
+
+fn keep() {
+  match library.keep(choice.chosen else return) {
+    :added(name) => toasts.show("It's on the shelf as “{name}”.")
+    :already_there(name) => toasts.show("This scale is already on the shelf, as “{name}”.")
+    :unread => toasts.show("This browser wouldn't open the shelf, so the scale can't be saved.")
+  }
+}
+
+pub view Actions() {
+  live is_empty = choice.chosen is none
+
+  <div class="actions">
+    <button class="ghost small" disabled={@is_empty or library.is_loading} on.click={keep()}>
+      <Icon name={icons.bookmark_plus}/>"Keep"
+    </button>
+  </div>
+}
+
+pub view ScaleList() {
+  <ul class="scales" aria-label="Scales" tabindex="-1">
+    if keys.captured is not none {
+      <li><ChooseButton source={:latest} name="Latest capture"/></li>
+    }
+    for entry in library.entries {
+      <li class="kept"><ChooseButton source={:kept(entry.id)} name={entry.name}/></li>
+    }
+    if library.is_read and library.entries.is_empty() {
+      <li class="none-kept">"Scales that you keep will be listed here."</li>
+    }
+  </ul>
+  if library.has_failed {
+    <p class="alert danger" role="alert">
+      "The shelf's latest changes couldn't be saved on this device, so a reload will lose them."
+    </p>
+  }
+}
+
+view ChooseButton(source: Source, name: Str) {
+  <button
+    class="plain choose"
+    aria-label="Choose {name}"
+    aria-pressed={choice.source == source}
+    on.click={choice.choose(source)}
+    // A browser may send no click while another finger is holding a key.
+    on.pointerup={if event.touch and keys.is_pointed_at { choice.choose(source) }}
+  >
+    <span class="name">{name}</span>
+  </button>
+}

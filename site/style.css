@@ -69,6 +69,14 @@ html, body, .page {
   font-weight: 500;
 }
 
+/* A dialog is a panel too, and its title may hold a long name. */
+.page dialog {
+  border: 1px solid var(--edge);
+  background: var(--panel);
+  color: var(--ink);
+  overflow-wrap: anywhere;
+}
+
 /* The voice sits beside the landscape, so that both can be watched while one reshapes the other. */
 .desk {
   display: grid;

@@ -1,6 +1,7 @@
 // Notes Like Magnets: tones that roll across a landscape of their own roughness.
 import icons { Icon }
 import site
+import widgets/dialog
 import widgets/shortcuts { Command }
 import widgets/toasts
 import widgets/tooltips
@@ -8,6 +9,7 @@ import ./rules/board { Board }
 import ./sound/speaker { Speaker, WebAudio }
 import ./state/arrival
 import ./state/keys
+import ./state/library
 import ./state/line
 import ./state/memory
 import ./state/mixer
@@ -28,6 +30,9 @@ const config = site.Config { base: "./" }
 // Nothing but a capture can replace the latest capture. Files, such as the shelf's, are kept apart.
 claim never uses Storage.set except [keys.keep, memory.save, Storage.set_file]
 claim never uses keys.keep except [keys.capture]
+
+// A scale leaves the shelf only once the player has said yes.
+claim before library.remove(_) { dialog.confirm returned true }
 
 // Only the player captures, with the button or with the shortcut.
 claim never uses keys.capture except [keyboard.CaptureButton, capture_by_shortcut]
@@ -108,6 +113,7 @@ view Page() {
     if @shows_help {
       <Help commands={commands} on.close={@shows_help = false}/>
     }
+    <dialog.ConfirmDialog/>
     <toasts.ToastList/>
     <tooltips.Tooltips/>
   </div>

@@ -59,6 +59,22 @@ pub fn capture_and_keep(tab: BrowserTab, preset: Str) {
   tab.click("Keep")
 }
 
+pub fn rename(tab: BrowserTab, from: Str, to: Str) {
+  tab.click("Rename {from}")
+  tab.type("Name", to)
+  tab.press("enter")
+}
+
+pub fn remove_scale(tab: BrowserTab, name: Str) {
+  tab.click("Remove the scale {name}")
+  tab.click("Remove")
+}
+
+// A page that's silent has nothing to tell the Ear as it's left.
+pub fn mute(tab: BrowserTab) {
+  if tab.is_visible("Mute") { tab.click("Mute") }
+}
+
 // The list of scales, with a star after the chosen one.
 pub fn scales_listed(tab: BrowserTab) -> Text {
   chosen = tab.texts(css(".scales [aria-pressed='true']"))

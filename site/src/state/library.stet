@@ -27,6 +27,17 @@ pub fn keep(offered: Named) -> Keeping {
   :added(kept.name)
 }
 
+// Returns false if the scale has gone, and fails if the name is refused.
+pub fn rename(id: Str, typed: Str) -> Bool {
+  kept = @saved.all.get(id) else return false
+  others = @entries.filter(entry => entry.id != id).map(entry => entry.name)
+  write(id, Kept { ..kept, name: names.read(typed, others) })
+  true
+}
+
+// This loses a scale, so app.stet says when it may be called.
+pub fn remove(id: Str) { @saved.remove(id) }
+
 fn write(id: Str, kept: Kept) {
   // Whatever calls this has to prove that it changes no kept scale, nor its place.
   proved require if @saved.all.get(id) is some(was) {

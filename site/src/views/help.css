@@ -1,9 +1,6 @@
 .help {
   width: min(38rem, 100vw - 2rem);
   max-width: none;
-  border: 1px solid var(--edge);
-  background: var(--panel);
-  color: var(--ink);
 }
 
 h2 { font-size: 1.5rem; font-weight: 500; outline: none }

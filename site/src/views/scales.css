@@ -46,6 +46,10 @@ li:has([aria-pressed="true"]) {
 
 .choose[aria-pressed="true"] { color: var(--smooth) }
 
+.kept { padding-inline-end: 2px }
+.kept .choose { padding-inline-end: 6px }
+.kept .icon { flex: none; color: var(--dim) }
+
 .name {
   white-space: pre-wrap;
   overflow-wrap: anywhere;

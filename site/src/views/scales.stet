@@ -1,9 +1,12 @@
 // The scales that can be chosen, and what can be done with the chosen one.
 import icons { Icon }
+import widgets/dialog
 import widgets/toasts
+import ../rules/shelf { Entry }
 import ../state/choice { Source }
 import ../state/keys
 import ../state/library
+import ./rename { RenameDialog }
 
 fn keep() {
   match library.keep(choice.chosen else return) {
@@ -23,18 +26,50 @@ pub view Actions() {
   </div>
 }
 
+action ask_to_remove(entry: Entry) {
+  skip if running
+
+  detail = "It will leave the shelf in every tab, and this can't be undone."
+  if await dialog.confirm("Remove “{entry.name}”?", detail, "Remove", is_destructive: true) {
+    library.remove(entry.id)
+  }
+}
+
 pub view ScaleList() {
+  var renaming: Entry? = none
+
   <ul class="scales" aria-label="Scales" tabindex="-1">
     if keys.captured is not none {
       <li><ChooseButton source={:latest} name="Latest capture"/></li>
     }
     for entry in library.entries {
-      <li class="kept"><ChooseButton source={:kept(entry.id)} name={entry.name}/></li>
+      <li class="kept">
+        <ChooseButton source={:kept(entry.id)} name={entry.name}/>
+        <button
+          class="ghost icon small"
+          aria-label="Rename {entry.name}"
+          data-tip="Rename"
+          on.click={@renaming = entry}
+        >
+          <Icon name={icons.pencil}/>
+        </button>
+        <button
+          class="ghost icon small"
+          aria-label="Remove the scale {entry.name}"
+          data-tip="Remove"
+          on.click={ask_to_remove(entry)}
+        >
+          <Icon name={icons.x}/>
+        </button>
+      </li>
     }
     if library.is_read and library.entries.is_empty() {
       <li class="none-kept">"Scales that you keep will be listed here."</li>
     }
   </ul>
+  if @renaming is some(entry) {
+    <RenameDialog key={entry.id} entry={entry} on.close={@renaming = none}/>
+  }
   if library.has_failed {
     <p class="alert danger" role="alert">
       "The shelf's latest changes couldn't be saved on this device, so a reload will lose them."

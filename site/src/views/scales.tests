@@ -1,7 +1,7 @@
 import test_tabs { BrowserTab, css, open_tab, wait }
 import ../helpers {
-  Ear, capture, capture_and_keep, gong_notes, heard, key_notes, keys_heard, notes_played,
-  scales_listed,
+  Ear, capture, capture_and_keep, gong_notes, heard, key_notes, keys_heard, mute, notes_played,
+  remove_scale, rename, scales_listed, tab_to,
 }
 import ../sound/speaker { Speaker }
 
@@ -16,11 +16,6 @@ fn open_with_shelf() -> BrowserTab {
   capture(tab, "Flute")
   wait(2s)
   tab
-}
-
-// A page that's silent has nothing to tell the Ear as it's left.
-fn mute(tab: BrowserTab) {
-  if tab.is_visible("Mute") { tab.click("Mute") }
 }
 
 test "on a first visit there's nothing to choose or keep" {
@@ -119,4 +114,99 @@ test "the page says that a kept scale couldn't be saved, and saves it with the n
   wait(2s)
   expect tab.count(css(".alert")) == 0
   expect scales_listed(open_tab("/?beads=p0")) == "Latest capture*, Strings, Gong, Flute, Reed"
+}
+
+test "a name that's taken, blank or too long is refused, and a number that's freed is used again" {
+  set_time_limit(120s)
+  tab = open_with_shelf()
+  mute(tab)
+  tab.visit("/?beads=p400&voice=strings")
+  capture_and_keep(tab, "Strings")
+  for (typed, why) in [
+    (" gong "[..], "Another kept scale is already called “Gong”."[..]),
+    ("   ", "A name needs at least one character that isn't a space."),
+    ("q".repeat(41), "A name can have up to 40 characters, and this has 41."),
+  ] {
+    rename(tab, "Strings 2", typed)
+    expect tab.texts(css("dialog [role=alert]")) == [why]
+    tab.click("Cancel")
+    expect scales_listed(tab) == "Latest capture*, Strings, Gong, Strings 2"
+  }
+
+  rename(tab, "Strings 2", " Quince moon? ")
+  rename(tab, "Gong", "GONG")
+  mute(tab)
+  tab.visit("/?beads=p700&voice=strings")
+  capture_and_keep(tab, "Strings")
+  expect scales_listed(tab) == "Latest capture*, Strings, GONG, Quince moon?, Strings 2"
+  tab.click("Choose GONG")
+  expect key_notes(tab) == gong_notes
+}
+
+test "typing a name plays no note and runs no shortcut" {
+  set_time_limit(120s)
+  tab = open_with_shelf()
+  tab.click("Bell")
+  tab.click("Rename Gong")
+  calls = Speaker.play.calls.size
+  tab.type("Name", "Quince moon?")
+  tab.press("enter")
+  expect Speaker.play.calls.size == calls and tab.is_visible("Mute")
+  expect tab.count(css(".bead")) == 1 and tab.count(css("dialog")) == 0
+  expect tab.is_visible("4 notes from Flute")
+  expect scales_listed(tab) == "Latest capture*, Strings, Quince moon?"
+}
+
+test "removing asks first, and sends each tab that was playing the scale to Latest capture" {
+  set_time_limit(120s)
+  tab = open_with_shelf()
+  tab.click("Choose Gong")
+  other = open_tab("/?beads=p0")
+  capture_and_keep(other, "Reed")
+  other.click("Remove the scale Gong")
+  other.click("Cancel")
+  wait(3s)
+  expect scales_listed(tab) == "Latest capture, Strings, Gong*, Reed"
+  expect scales_listed(other) == "Latest capture*, Strings, Gong, Reed"
+  remove_scale(other, "Gong")
+  wait(1s)
+  expect scales_listed(tab) == "Latest capture*, Strings, Reed"
+  mute(other)
+  expect notes_played(tab) == [0, 342, 435, 583, 725, 884, 1018, 1234, 1467]
+  capture_and_keep(other, "Gong")
+  wait(1s)
+  expect scales_listed(tab) == "Latest capture*, Strings, Reed, Gong"
+}
+
+test "a scale that's removed while it's being renamed stays removed" {
+  set_time_limit(120s)
+  tab = open_with_shelf()
+  tab.click("Rename Gong")
+  other = open_tab("/?beads=p0")
+  remove_scale(other, "Gong")
+  wait(1s)
+  tab.press("enter")
+  expect tab.is_visible("Another tab has removed this scale.")
+  tab.click("Cancel")
+  wait(1s)
+  expect scales_listed(other) == "Latest capture*, Strings"
+}
+
+test "the shelf works by keyboard, and the focus stays with it" {
+  set_time_limit(120s)
+  tab = open_with_shelf()
+  tab.press("shift+tab")
+  expect tab.is_focused("Keep")
+  tab.press("enter")
+  tab_to(tab, "Choose Flute")
+  tab.press("space")
+  tab_to(tab, "Rename Flute")
+  for key in ["enter", "end", "s", "enter"] { tab.press(key) }
+  expect scales_listed(tab) == "Latest capture, Strings, Gong, Flutes*"
+  expect tab.is_focused("Rename Flutes")
+  tab_to(tab, "Remove the scale Flutes")
+  tab.press("enter")
+  tab_to(tab, "Remove")
+  tab.press("enter")
+  expect scales_listed(tab) == "Latest capture*, Strings, Gong" and tab.is_focused(css(".scales"))
 }

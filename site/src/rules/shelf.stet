@@ -17,7 +17,7 @@ pub data Entry { key id: Text, name: Name, scale: Scale }
 // A scale is saved under its own notes, root and voice. So two tabs that keep the same one at once
 // make one copy, and two that keep different ones can't write over each other.
 pub fn id_of(scale: Scale) -> Text {
-  "{scale.pitches.map(at => "{at}").join("_")}~{scale.root}~{scene.write_voice(scale.voice)}"
+  "{scene.write_notes(scale.pitches)}~{scale.root}~{scene.write_voice(scale.voice)}"
 }
 
 // Two tabs can take one name before they hear of each other, and then the later scale is numbered.

@@ -6,6 +6,7 @@ import ./scale { Scale }
 import ./scene
 
 pub data Named { name: Name, scale: Scale }
+pub Named is Json
 
 // What's saved. A scale with a higher place comes later on the shelf.
 pub data Kept { place: Int, name: Name, scale: Scale }

@@ -1,23 +1,35 @@
-// What the page opens with. At the address where this tab left its work, that's the work. Anywhere
-// else it's what the link says, or the opening scene.
+// What the page opens with. At the address where this tab left its work, or at a scale's link,
+// that's the work. Anywhere else it's what the link says, or the opening scene.
 import json { Json }
 import router
 import ../rules/beads { Bead, Slots }
 import ../rules/board { Board }
+import ../rules/choices { Choice }
+import ../rules/scale_link
 import ../rules/scene
 import ../rules/voice { Voice }
-import ./choice { Source }
 
 pub const work_key = "work"
 
-pub data Work { address: Text, slots: Slots, voice: Voice, yours: Voice?, source: Source = :latest }
+pub data Work {
+  address: Text,
+  slots: Slots,
+  voice: Voice,
+  yours: Voice?,
+  choice: Choice = Choice {},
+}
+
 pub Work is Json { is_saved = true }
+
+live query: Text = router.url.cut('#').0.cut('?').1 else ""
+pub live is_scale_link = scale_link.is_meant(@query)
+pub live is_scene_link = router.query("beads") is not none or router.query("voice") is not none
 
 fn saved_work() -> Work? { json.try_decode<Work>(try Storage.get(:session, work_key)) }
 
 fn work_left_here() -> Work? {
   work = try saved_work()
-  if work.address == router.url { work } else { none }
+  if work.address == router.url or @is_scale_link { work } else { none }
 }
 
 pub fn first_board() -> Board {
@@ -32,7 +44,15 @@ pub fn first_voice() -> Voice {
 // This stays with the tab, whatever links it opens.
 pub fn last_yours() -> Voice? { saved_work()?.yours }
 
-pub fn last_source() -> Source { saved_work()?.source else :latest }
+pub fn last_choice() -> Choice? { saved_work()?.choice }
+
+pub fn last_address() -> Text? { saved_work()?.address }
+
+pub fn first_choice() -> Choice {
+  last = last_choice() else Choice {}
+  if @is_scale_link { return last.after_link(scale_link.read(@query)) }
+  if @is_scene_link and work_left_here() is none { last.after_link(none) } else { last }
+}
 
 fn linked_board() -> Board? { scene.read_beads(try router.query("beads")) }
 

@@ -1,30 +1,28 @@
 // Which scale this tab's keys play.
-import json { Json }
+import ../rules/choices { Source }
 import ../rules/names { Name }
 import ../rules/shelf { Named }
 import ./arrival
 import ./keys
 import ./library
 
-pub type Source = latest | kept(id: Text)
-pub Source is Json
+pub var current = arrival.first_choice()
 
-pub var source = arrival.last_source()
-
-pub live chosen: Named? = match @source {
+pub live chosen: Named? = match @current.source {
   :latest => keys.captured.map(scale => Named { name: Name(scale.voice.name()), scale })
   :kept(id) => library.find(id).map(entry => Named { name: entry.name, scale: entry.scale })
+  :linked => @current.linked
 }
 
 pub live scale = @chosen?.scale
 
-pub fn choose(next: Source) { @source = next }
+pub fn choose(next: Source) { @current.source = next }
 
-// Another page in this tab may have made a choice since this one did.
-pub fn recall() { @source = arrival.last_source() }
+// Another page in this tab may have made a choice, or opened a link, since this one did.
+pub fn recall() { @current = arrival.last_choice() else @current }
 
 task leave_removed_scale {
-  run while @source is :kept(id) and library.is_read and library.find(id) is none
+  run while @current.source is :kept(id) and library.is_read and library.find(id) is none
 
-  @source = :latest
+  choose(:latest)
 }

@@ -34,7 +34,10 @@ li:has([aria-pressed="true"]) {
 }
 
 .choose {
+  display: flex;
+  align-items: center;
   align-self: stretch;
+  gap: 8px;
   min-width: 44px;
   padding: 4px 12px;
   border-radius: 8px;
@@ -55,6 +58,7 @@ li:has([aria-pressed="true"]) {
   overflow-wrap: anywhere;
 }
 
+.badge { flex: none }
 .alert { margin: 0 }
 
 .none-kept {

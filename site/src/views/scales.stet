@@ -2,11 +2,13 @@
 import icons { Icon }
 import widgets/dialog
 import widgets/toasts
+import ../rules/choices { Source }
 import ../rules/shelf { Entry }
-import ../state/choice { Source }
+import ../state/choice
 import ../state/keys
 import ../state/library
 import ./rename { RenameDialog }
+import ./share { SendButton }
 
 fn keep() {
   match library.keep(choice.chosen else return) {
@@ -23,6 +25,7 @@ pub view Actions() {
     <button class="ghost small" disabled={@is_empty or library.is_loading} on.click={keep()}>
       <Icon name={icons.bookmark_plus}/>"Keep"
     </button>
+    <SendButton/>
   </div>
 }
 
@@ -39,6 +42,9 @@ pub view ScaleList() {
   var renaming: Entry? = none
 
   <ul class="scales" aria-label="Scales" tabindex="-1">
+    if choice.current.linked is some(linked) {
+      <li><ChooseButton source={:linked} name={linked.name}/></li>
+    }
     if keys.captured is not none {
       <li><ChooseButton source={:latest} name="Latest capture"/></li>
     }
@@ -80,12 +86,13 @@ pub view ScaleList() {
 view ChooseButton(source: Source, name: Str) {
   <button
     class="plain choose"
-    aria-label="Choose {name}"
-    aria-pressed={choice.source == source}
+    aria-label={if source == :linked { "Choose {name}, from a link" } else { "Choose {name}" }}
+    aria-pressed={choice.current.source == source}
     on.click={choice.choose(source)}
     // A browser may send no click while another finger is holding a key.
     on.pointerup={if event.touch and keys.is_pointed_at { choice.choose(source) }}
   >
     <span class="name">{name}</span>
+    if source == :linked { <span class="badge">"from a link"</span> }
   </button>
 }

@@ -195,8 +195,8 @@ test "a scale that's removed while it's being renamed stays removed" {
 test "the shelf works by keyboard, and the focus stays with it" {
   set_time_limit(120s)
   tab = open_with_shelf()
-  tab.press("shift+tab")
-  expect tab.is_focused("Keep")
+  tab.focus("Flute")
+  tab_to(tab, "Keep")
   tab.press("enter")
   tab_to(tab, "Choose Flute")
   tab.press("space")

@@ -7,6 +7,7 @@ import ../rules/shelf { Entry }
 import ../state/choice
 import ../state/keys
 import ../state/library
+import ./export { ExportButton }
 import ./rename { RenameDialog }
 import ./share { SendButton }
 
@@ -26,6 +27,7 @@ pub view Actions() {
       <Icon name={icons.bookmark_plus}/>"Keep"
     </button>
     <SendButton/>
+    <ExportButton/>
   </div>
 }
 

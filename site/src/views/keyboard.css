@@ -78,17 +78,17 @@ footer label {
   pointer-events: none;
 }
 
-.mark::before {
-  content: "";
+/* The beam stops above the valleys' labels. */
+.beam {
   position: absolute;
-  inset: 0;
+  inset: 0 0 44px;
   background: linear-gradient(transparent 15%, #fff);
   filter: drop-shadow(0 0 6px #fff);
   opacity: 0;
   transition: opacity 0.5s;
 }
 
-.mark.down::before {
+.mark.down .beam {
   opacity: 0.85;
   transition: none;
 }

@@ -164,6 +164,8 @@ pub view Marks() {
   chosen = choice.scale else return
 
   for key, at in chosen.pitches key key {
-    <div class="mark" class.down={keys.is_down(key)} style.left="{across(x_of(at))}%"></div>
+    <div class="mark" class.down={keys.is_down(key)} style.left="{across(x_of(at))}%">
+      <div class="beam"></div>
+    </div>
   }
 }

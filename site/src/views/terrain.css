@@ -44,11 +44,26 @@ line, path { vector-effect: non-scaling-stroke }
   white-space: nowrap;
 }
 
-/* There's no room for labels side by side on a phone, so they're turned to hang. */
-@media (width < 700px) {
-  .valley, .valley:nth-child(even) { bottom: 46px }
+/* There's no room for labels side by side on a phone, so they're turned to hang, and close ones are
+   nudged apart. A pixel is six cents on the narrowest stage, and a wider one only parts them more. */
+@media (width < 700px), (height < 500px) {
+  .valley, .valley:nth-child(even) { bottom: 54px }
+
+  /* The line bends to reach its label. */
+  .valley::after {
+    content: "";
+    position: absolute;
+    top: 100%;
+    left: -1px;
+    height: 8px;
+    border-left: inherit;
+    transform: matrix(1, 0, calc(var(--nudge) / 6 / 8), 1, 0, 0);
+    transform-origin: top;
+  }
 
   .valley span {
+    left: -0.5px;
+    translate: calc(var(--nudge) * 1px / 6 - 50%) 8px;
     padding-top: 2px;
     font-size: 0.68rem;
     line-height: 1;

@@ -1,4 +1,5 @@
 // The hills, the labels on their valleys, and the ruler of piano notes below them.
+import ../rules/labels
 import ../rules/pitch
 import ../rules/scale
 import ../state/ground
@@ -42,6 +43,7 @@ pub view Hills() {
 
 pub view Valleys() {
   live valleys = scale.playable_valleys(line.landscape)
+  live places = labels.spread(@valleys)
 
   <ol aria-label="Valleys">
     for index, at in @valleys key index {
@@ -49,6 +51,7 @@ pub view Valleys() {
       <li
         class="valley"
         style.--across={across(floor.x)}
+        style.--nudge={@places[index] - at}
         style.left="{across(floor.x)}%"
         style.top="{down(floor.y)}%"
       >

@@ -1,4 +1,4 @@
-import test_tabs { BrowserTab, css, open_tab, wait }
+import test_tabs { BoundingBox, BrowserTab, css, open_tab, wait }
 import ../helpers { Ear, open_at_rest, pitch_of, valleys }
 import ../sound/speaker { Speaker }
 
@@ -75,5 +75,40 @@ test "each label is wholly on the stage, even at an end of the line" {
       expect stage.x <= label.x and label.x + label.width <= stage.x + stage.width
       expect label.y + label.height <= stage.y + stage.height
     }
+  }
+}
+
+fn widened(box: BoundingBox, pixels: F64) -> BoundingBox {
+  BoundingBox { ..box, x: box.x - pixels, width: box.width + 2.0 * pixels }
+}
+
+test "on a phone, upright or on its side, the labels are on the stage and no two touch" {
+  set_time_limit(120s)
+  beads = each("p0_p50", "p-200_p-170_p-140", "p1510_p1540_p1570_p1600", "p0_p30_p60_p90_p120_p150")
+  tab = open_tab("/?beads={beads}&voice=strings")
+  for (width, height) in [(390, 800), (320, 600), (844, 390)] {
+    tab.resize(width, height)
+    stage = tab.bounding_box(css(".stage"))
+    boxes = tab.bounding_boxes(css(".valley span"))
+    expect boxes.size == 12
+    for index, label in boxes {
+      expect stage.x <= label.x and label.x + label.width <= stage.x + stage.width
+      expect label.y + label.height <= stage.y + stage.height
+      expect not boxes[..index].any(other => other.overlaps(widened(label, 1.0)))
+    }
+  }
+}
+
+test "a sounding key's beam covers no label" {
+  set_time_limit(120s)
+  tab = open_tab("/?beads=p0_p50&voice=strings")
+  tab.press("c")
+  tab.key_down("q")
+  wait(4s)
+  for width in [390, 1280] {
+    tab.resize(width, 800)
+    beam = tab.bounding_box(css(".mark.down .beam"))
+    expect beam.height > 200.0 and tab.is_visible(css(".valley span", text: "1:1"))
+    expect tab.bounding_boxes(css(".valley span")).all(label => label.y >= beam.y + beam.height)
   }
 }

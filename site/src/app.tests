@@ -53,6 +53,16 @@ test "the shortcuts do what the help says" {
   expect tab.is_visible("Why notes attract") and tab.is_visible("Turn the sound on or off")
   expect tab.has_text(css(".help"), "also by its place on a US keyboard")
   expect tab.has_text(css(".help"), "tap its pin button with another finger")
+  for control in [
+    "Keep copies",
+    "renames it",
+    "removes it",
+    "Copy scale link",
+    "From and a higher To",
+  ] {
+    expect tab.has_text(css(".help"), control)
+  }
+
   tab.click("Close")
   tab.press("m")
   expect pitches_heard() == [0, 702]

@@ -30,8 +30,27 @@ pub view Help<T: Copy + Equal + Owned>(commands: [Command<T>], on.close) {
     </ul>
     <h3>"Voice"</h3>
     <p>"To bend an overtone, first click its bar, or tab to that and press Enter."</p>
+    <h3>"Scales"</h3>
+    <ul>
+      <li>
+        "Each capture replaces Latest capture. Keep copies the chosen scale to the shelf, with its "
+        "root and voice. This browser's tabs share the shelf."
+      </li>
+      <li>
+        "Press a scale's name to choose it for this tab. The pencil beside a kept one renames it, "
+        "and the cross removes it. Tab reaches them all, and Enter presses one."
+      </li>
+      <li>
+        "Copy scale link sends the chosen scale. Whoever opens the link can play it and keep it, and "
+        "their beads stay as they were."
+      </li>
+      <li>
+        "Export downloads it as a Scala tuning. A synthesizer repeats a tuning at its last note, so "
+        "you first pick two keys, From and a higher To."
+      </li>
+    </ul>
     <h3>"Keys"</h3>
-    <p>"The top row of letters, from Q to ], plays the captured scale."</p>
+    <p>"The top row of letters, from Q to ], plays the chosen scale."</p>
     <p>
       "Outside that row, each shortcut below works by its letter, and also by its place on a US "
       "keyboard."

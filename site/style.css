@@ -77,6 +77,8 @@ html, body, .page {
   overflow-wrap: anywhere;
 }
 
+.panel dialog h2 { margin-bottom: 1rem }
+
 /* The voice sits beside the landscape, so that both can be watched while one reshapes the other. */
 .desk {
   display: grid;

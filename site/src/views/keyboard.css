@@ -1,7 +1,7 @@
 section {
   display: grid;
   gap: 10px;
-  padding-block: 12px 8px;
+  padding-block: 12px;
 }
 
 header, footer {
@@ -101,6 +101,6 @@ footer label {
 }
 
 @media (height < 760px) {
-  section { gap: 7px; padding-block: 8px 4px }
+  section { gap: 7px; padding-block: 8px }
   .key, .unused { height: 66px; padding: 3px 0 }
 }

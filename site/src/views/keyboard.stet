@@ -81,7 +81,6 @@ pub view Keyboard() {
     <header>
       <h2 id="scale">"Scale"</h2>
       <p class="summary" role="status">{summary(choice.scale)}</p>
-      <scales.Actions/>
       <CaptureButton/>
     </header>
     <div class="keys">
@@ -93,8 +92,8 @@ pub view Keyboard() {
         }
       }
     </div>
-    <scales.ScaleList/>
     <Options/>
+    <scales.ScaleList/>
   </section>
 }
 
@@ -156,6 +155,7 @@ view Options() {
       />
       "Keys use the current voice"
     </label>
+    <scales.Actions/>
   </footer>
 }
 

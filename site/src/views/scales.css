@@ -4,14 +4,18 @@
   gap: 2px;
 }
 
+@media (width >= 700px) {
+  .actions { margin-inline-start: auto }
+}
+
 /* A long shelf scrolls, so that it stays near the keys. */
 .scales {
   display: flex;
   flex-wrap: wrap;
   gap: 6px;
   max-height: 8.5rem;
-  margin: -3px -3px 0;
-  padding: 3px;
+  margin: -4px;
+  padding: 4px;
   overflow-y: auto;
   outline: none;
   list-style: none;
@@ -37,8 +41,10 @@ li:has([aria-pressed="true"]) {
   display: flex;
   align-items: center;
   align-self: stretch;
+  flex: 0 1 auto;
   gap: 8px;
   min-width: 44px;
+  height: auto;
   padding: 4px 12px;
   border-radius: 8px;
   background: none;

@@ -90,6 +90,7 @@ view ChooseButton(source: Source, name: Str) {
     class="plain choose"
     aria-label={if source == :linked { "Choose {name}, from a link" } else { "Choose {name}" }}
     aria-pressed={choice.current.source == source}
+    data-allow-double-press=""
     on.click={choice.choose(source)}
     // A browser may send no click while another finger is holding a key.
     on.pointerup={if event.touch and keys.is_pointed_at { choice.choose(source) }}

@@ -1,8 +1,13 @@
+import json
 import test_tabs { BrowserTab, css, open_tab, wait }
 import ../helpers {
   Ear, capture, capture_and_keep, gong_notes, heard, key_notes, keys_heard, mute, notes_played,
   remove_scale, rename, scales_listed, tab_to,
 }
+import ../rules/names { Name }
+import ../rules/pitch { Pitch }
+import ../rules/scale { Scale }
+import ../rules/voice { Voice }
 import ../sound/speaker { Speaker }
 
 with test_tabs, Speaker = Ear {}
@@ -209,4 +214,31 @@ test "the shelf works by keyboard, and the focus stays with it" {
   tab_to(tab, "Remove")
   tab.press("enter")
   expect scales_listed(tab) == "Latest capture*, Strings, Gong" and tab.is_focused(css(".scales"))
+}
+
+test "on a phone, each of thirty scales with the longest names can be reached and chosen" {
+  set_time_limit(120s)
+  tab = open_tab("/?beads=p0")
+  tab.resize(390, 800)
+  titles =
+    List.filled_by(30, n => "{"W".repeat(39)}{"ABCDEFGHIJKLMNOPQRSTUVWXYZéñøß".chars.list()[n]}")
+  for place, name in titles {
+    scale = Scale.of([Pitch(place * 50)], 0, Voice.of(:gong)) else panic("one note is a scale")
+    kept = shelf.Kept { place, name: Name(name), scale }
+    tab.store_file("shelf/{shelf.id_of(scale)}", json.encode(kept))
+  }
+
+  tab.reload()
+  expect tab.texts(css(".kept")) == titles
+  for place, name in titles {
+    tab.tap("Choose {name}")
+    expect key_notes(tab) == pitch.note_name(Pitch(place * 50))
+  }
+
+  expect not tab.overflows_horizontally(css("html, .scales"))
+  for control in ["Rename {titles[29]}", "Remove the scale {titles[29]}"] {
+    tab.tap(control)
+    expect not tab.overflows_horizontally(css("html, dialog"))
+    tab.tap("Cancel")
+  }
 }

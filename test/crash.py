@@ -1,8 +1,8 @@
 #!/usr/bin/env python3
-"""Kills a real browser after each capture, since a page test's storage never loses a write."""
+"""Kills a real browser after captures and changes to the shelf, since a page test's storage never loses a write."""
 import time
 
-from support.chromium import expect_texts, open_tab
+from support.chromium import expect_texts, open_tab, wait_for
 
 GONG = ["1:1", "240¢", "335¢", "480¢", "720¢", "960¢", "2:1", "1440¢"]
 
@@ -28,4 +28,37 @@ with open_tab() as tab:
     capture(tab, "Gong")
     crash(tab)
     expect_texts(tab, ".summary", ["8 notes from Gong"])
+    expect_texts(tab, ".key strong", GONG)
+
+    shelf = []
+    for address, preset, name in [
+        ("/?beads=p0", "Strings", "Strings"),
+        ("/?beads=p0", "Gong", "Gong"),
+        ("/?beads=p400", "Strings", "Strings 2"),
+        ("/?beads=p700", "Strings", "Strings 2"),
+    ]:
+        tab.visit(address)
+        wait_for("the shelf", lambda: tab.texts(".kept, .none-kept"), bool)
+        capture(tab, preset)
+        tab.click("Keep")
+        shelf.append(name)
+        expect_texts(tab, ".kept", shelf)
+        if address == "/?beads=p400":
+            tab.start_renaming(name, "Quince moon?")
+            tab.click("Rename")
+            shelf[-1] = "Quince moon?"
+        if address != "/?beads=p700":
+            time.sleep(2)
+
+    crash(tab)
+    expect_texts(tab, ".kept", ["Strings", "Gong", "Quince moon?", "Strings 2"])
+
+    tab.start_renaming("Gong", "Gamelan")
+    tab.click("Rename")
+    tab.click("Remove the scale Strings")
+    wait_for("the question", lambda: tab.texts("dialog.confirm"), bool)
+    tab.click("Remove")
+    crash(tab)
+    expect_texts(tab, ".kept", ["Gamelan", "Quince moon?", "Strings 2"])
+    tab.click("Choose Gamelan")
     expect_texts(tab, ".key strong", GONG)

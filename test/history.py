@@ -20,3 +20,13 @@ with open_tab() as tab:
     expect_texts(tab, ".voice-name", ["Reed"])
     tab.click("Yours")
     expect_texts(tab, ".voice-name", ["Reshaped bell"])
+
+    # A scale's link leaves the tab's work, and the page that Back wakes takes up the link's scale.
+    tab.evaluate("window.isEarlier = true")
+    tab.visit("/?scale=Fifth&notes=0_702&root=0&timbre=gong&v=1")
+    expect_texts(tab, ".key .note", ["C4", "G4 +2"])
+    expect_texts(tab, ".reading", ["AmberG4 +2"])
+    tab.evaluate("history.back()")
+    wait_for("the woken page", lambda: tab.evaluate("window.isEarlier"), bool)
+    expect_texts(tab, ".key .note", ["C4", "G4 +2"])
+    expect_texts(tab, ".voice-name", ["Reshaped bell"])

@@ -1,7 +1,9 @@
 """Drives the built page in Chromium, for what no page test can do."""
 import contextlib
+import copy
 import functools
 import http.server
+import itertools
 import json
 import os
 import shutil
@@ -32,18 +34,26 @@ class Chromium:
             stdout=subprocess.PIPE,
             start_new_session=True,
         )
-        self.last_id = 0
+        self.ids = itertools.count(1)
+        self.attach()
+
+    def attach(self, **options):
         self.session = {}
-        tab = self.call("Target.createTarget", url="about:blank")
+        tab = self.call("Target.createTarget", url="about:blank", **options)
         self.session = self.call("Target.attachToTarget", flatten=True, **tab)
         self.call("Page.enable")
 
+    def other_tab(self):
+        """Opens a second window of this browser, so that neither tab is hidden."""
+        other = copy.copy(self)
+        other.attach(newWindow=True)
+        return other
+
     def call(self, method, **params):
-        self.last_id += 1
-        message = {"id": self.last_id, "method": method, "params": params, **self.session}
+        message = {"id": next(self.ids), "method": method, "params": params, **self.session}
         self.process.stdin.write(json.dumps(message).encode() + b"\0")
         self.process.stdin.flush()
-        while (reply := self.receive()).get("id") != self.last_id:
+        while (reply := self.receive()).get("id") != message["id"]:
             pass
         return reply["result"]
 
@@ -65,10 +75,18 @@ class Chromium:
         matches = f"[...document.querySelectorAll({json.dumps(selector)})]"
         return self.evaluate(f"{matches}.map(match => match.textContent)")
 
-    def click(self, label):
+    def click(self, label, at=None):
+        """Clicks now, or else returns at once and clicks at that time, as `time.time` gives it."""
         buttons = "[...document.querySelectorAll('button')]"
         name = "(button.ariaLabel ?? button.textContent)"
-        self.evaluate(f"{buttons}.find(button => {name} == {json.dumps(label)}).click()")
+        click = f"{buttons}.find(button => {name} == {json.dumps(label)}).click()"
+        self.evaluate(f"setTimeout(() => {click}, {at * 1000} - Date.now())" if at else click)
+
+    def start_renaming(self, name, to):
+        self.click(f"Rename {name}")
+        wait_for("the field", lambda: self.evaluate("document.activeElement.tagName"), "INPUT".__eq__)
+        self.evaluate("document.activeElement.select()")
+        self.call("Input.insertText", text=to)
 
     def key(self, kind, typed, code, shift=False):
         self.call("Input.dispatchKeyEvent", type=kind, key=typed, code=code, modifiers=8 * shift)

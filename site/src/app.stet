@@ -6,6 +6,7 @@ import widgets/shortcuts { Command }
 import widgets/toasts
 import widgets/tooltips
 import ./rules/board { Board }
+import ./rules/voices { Voices }
 import ./sound/speaker { Speaker, WebAudio }
 import ./state/arrival
 import ./state/keys
@@ -58,6 +59,9 @@ claim never uses line.remove except [bead.press, tray.RemoveButton]
 claim never uses Board.place except [Board.follow_hand, bead.press]
 claim never uses Board.pull except [line.grab, line.pull]
 claim never uses line.pull except [stage.drag, bead.press]
+
+// Only the voice's own panel changes the voice, so nothing that's done with a scale can.
+claim never uses Voices.use except [voice_panel.VoicePanel]
 
 type Shortcut = drop | capture | sound | help
 

@@ -23,9 +23,9 @@ pub fn key_of(name: Str) -> Text { unicode.name_key(name) }
 
 // Trims what was typed, and fails unless that's a name which none of the others has.
 pub fn read(typed: Str, others: [Name]) -> Name {
-  claim if succeeds {
-    result == unicode.trim(typed) and every other in others { key_of(other) != key_of(result) }
-  }
+  spec is_free = every other in others { key_of(other) != key_of(unicode.trim(typed)) }
+  claim succeeds == (flaw_in(typed) is none and is_free)
+  claim if succeeds { result == unicode.trim(typed) }
 
   if flaw_in(typed) is some(flaw) { fail flaw }
   name = Name(unicode.trim(typed))

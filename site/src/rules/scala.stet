@@ -25,7 +25,9 @@ pub fn first_span(scale: Scale) -> (Int, Int) {
 fn steps(scale: Scale, from: Int, to: Int) -> List<Int> {
   require 0 <= from < to < scale.pitches.size
   claim result.size == to - from
-  claim every index, cents in result { scale.pitches[from] + cents == scale.pitches[from + 1 + index] }
+  claim every index, cents in result {
+    scale.pitches[from] + cents == scale.pitches[from + 1 + index]
+  }
 
   // A tuning that stood still or fell would put a synthesizer's keys out of order.
   claim result[0] > 0 and every index in 1..result.size { result[index] > result[index - 1] }

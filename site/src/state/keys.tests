@@ -27,3 +27,16 @@ test "a scale that an earlier version saved opens as it was, until a capture rep
   tab.reload()
   expect tab.count(css(".key")) == 0
 }
+
+test "what was saved before there was a shelf opens as Latest capture, with the tab's work" {
+  set_time_limit(120s)
+  voice = flute_saved_before().cut_text(`"voice":`).1?.strip_suffix("}}") else ""
+  slots = `[{"pitch":5,"hold":"pinned"},null,null,null,null,null]`
+  tab = open_tab("/?beads=p0")
+  tab.store(each(:local, :unsent), "scale", flute_saved_before())
+  tab.store(:session, "work", `{"address":"/","slots":` + slots + `,"voice":` + voice + "}")
+  tab.visit("/")
+  expect tab.texts(css(".scales [aria-pressed='true']")) == ["Latest capture"]
+  expect tab.is_visible("4 notes from Flute") and tab.count(css(".kept")) == 0
+  expect tab.texts(css(".reading span")) == ["C4 +5"] and tab.texts(css(".voice-name")) == ["Flute"]
+}

@@ -19,6 +19,9 @@ pub fn find(id: Str) -> Entry? { @entries.first_where(entry => entry.id == id) }
 pub type Keeping = added(Name) | already_there(Name) | unread
 
 pub fn keep(offered: Named) -> Keeping {
+  // It saves just the scale that's offered, and never in another's place.
+  claim before write(id, kept) { kept.scale == offered.scale and not @saved.all.has(id) }
+
   if not @is_read { return :unread }
   id = shelf.id_of(offered.scale)
   if find(id) is some(entry) { return :already_there(entry.name) }
@@ -29,6 +32,8 @@ pub fn keep(offered: Named) -> Keeping {
 
 // Returns false if the scale has gone, and fails if the name is refused.
 pub fn rename(id: Str, typed: Str) -> Bool {
+  claim before write(written, _) { written == id }
+
   kept = @saved.all.get(id) else return false
   others = @entries.filter(entry => entry.id != id).map(entry => entry.name)
   write(id, Kept { ..kept, name: names.read(typed, others) })

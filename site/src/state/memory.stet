@@ -21,7 +21,9 @@ fn save() {
   work = Work { address: router.url, slots, voice, yours: timbre.yours, choice: choice.current }
   is_saved = Storage.set(:session, arrival.work_key, json.encode(work))
   if not is_saved and not @has_failed {
-    toasts.show("Your beads and voice couldn't be saved, so a reload will lose them and your choice of scale.")
+    toasts.show(
+      "Your beads and voice couldn't be saved, so a reload will lose them and your choice of scale."
+    )
   }
 
   @has_failed = not is_saved

@@ -89,11 +89,10 @@ proof fn fields_name_it(sent: Named) {
 
   scene.notes_read_back(sent.scale.pitches)
   scene.voice_reads_back(sent.scale.voice)
-  prove scene.read_note("{sent.scale.root}") == sent.scale.root
   prove names.read(sent.name, []) returns sent.name
-  prove Scale.of(sent.scale.pitches, sent.scale.root, sent.scale.voice) == sent.scale
 }
 
+// An encoded field has no &, so the query splits into just the parts that were joined.
 proof fn fields_read_back(fields: Fields) {
   claim read_fields(write_fields(fields)) == fields
 

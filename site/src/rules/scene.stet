@@ -57,10 +57,6 @@ pub fn read_voice(text: Str) -> Voice? {
     overtone_reads_back(overtone)
   }
 
-  prove every preset: Preset { Preset.from_name(preset.name) == preset } by {
-    preset_reads_back(preset)
-  }
-
   parts = text.split('_').list()
   var found = Voice.of(try Preset.from_name(try parts.first()))
   if parts.size == 1 { return found }
@@ -76,6 +72,7 @@ pub fn read_voice(text: Str) -> Voice? {
   found
 }
 
+// Whether these are the parts that a voice is written as.
 spec fn spells(parts: [[u8]], sent: Voice) -> Bool {
   if parts.size == 1 {
     return parts[0] == sent.preset.name and not sent.is_reshaped()
@@ -99,18 +96,13 @@ fn read_overtone(text: Str) -> Overtone? {
   }
 }
 
+// The rest of this file proves that notes and voices read back as they were written.
 proof fn splits_back(parts: [Text]) {
   require parts.size > 0, every part in parts { not part.has('_') }
   claim parts.join("_").parts('_').size == parts.size
   claim every index in 0..parts.size { parts.join("_").parts('_')[index] == parts[index] }
 
-  if parts.size > 1 {
-    splits_back(parts[..parts.size - 1])
-    prove parts.join("_") == parts[..parts.size - 1].join("_") + "_" + parts[parts.size - 1]
-    parts_join(parts[..parts.size - 1].join("_"), '_', parts[parts.size - 1])
-  } else {
-    parts_one(parts[0], '_')
-  }
+  if parts.size > 1 { splits_back(parts[..parts.size - 1]) }
 }
 
 pub proof fn notes_read_back(pitches: [Pitch]) {

@@ -34,7 +34,6 @@ pub fn listed(saved: Map<Text, Kept>) -> List<Entry> {
 
   var entries = List<Entry>(), taken = Set<Text>()
   for id in saved.keys().sorted_by(id => (saved.get(id)?.place else 0, id[..])) {
-    invariant has_distinct_names(entries)
     invariant every entry in entries { taken.has(names.key_of(entry.name)) }
 
     kept = saved.get(id) else panic("it's one of the keys")

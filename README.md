@@ -46,7 +46,7 @@ It's written in Stet, whose pages are experimental. It has only been tried in Ch
   control character is refused. Removing a scale asks first.
 - **A scale's link** gives back exactly its name, notes, root and voice. Latest capture goes by its voice's
   name. Opening the link lists the scale first, in that tab alone, and chooses it. The address then goes
-  back to what it was, which is how a reload is told from opening the link again.
+  back to where the tab left its beads, which is how a reload is told from opening the link again.
 - **A link's scale stays** until the tab opens another link of any kind: to a scale, to beads, or damaged.
 - **A damaged link offers no scale,** and the page says so. That covers a link that's cut short, a bad name,
   and notes that break a scale's limits on count, range, order or spacing. **Whether a link's notes were
@@ -59,7 +59,7 @@ It's written in Stet, whose pages are experimental. It has only been tried in Ch
 
 ### Proved
 
-The proofs cover the rules, and also the page's own functions that change the beads or save the
+The proofs cover the rules, and also the page's own functions that change the beads or save a
 scale. Those second ones rest on Stet's model of a page, which is experimental.
 
 - **Pinned beads never move.** Settling, grabbing, dragging, letting go, hopping and dropping leave
@@ -97,15 +97,31 @@ scale. Those second ones rest on Stet's model of a page, which is experimental.
 - **Each note has one key.** There are as many key caps as a scale can have notes, each with its own
   letter and its own key on the keyboard. Given the keys that are down, the tones that are made for
   them are just those keys' notes. A press that's taken as a note never runs a shortcut.
+- **Keeping and renaming change no kept scale's notes, root, voice or place.** Keep saves the scale that
+  it's given, last on the shelf and never over another. That's proved of the shelf as the tab last
+  heard of it. What happens when two tabs act at once is only tested.
+- **The shelf lists each saved scale once, as it was saved,** and no two of its names are alike,
+  ignoring case. Their order is only tested.
+- **A scale is removed only after a yes.** That it's the one that the question named is only tested.
+- **A scale's link reads back as exactly its name, notes, root and voice.** That's proved of the text
+  after the `?`, whenever writing and reading it end without a panic. Whatever any link offers has 1 to
+  12 notes on the line, each at least 25 cents above the last. That the button copies the chosen scale,
+  and that the tab then plays it, is only tested.
+- **An export starts from the root and its voice's octave** if both have keys, and otherwise from the
+  lowest and highest. It's refused exactly when From and To aren't two keys in rising order. Its steps
+  are the notes above From, up to To, in cents above From. Writing them as lines is only tested.
+- **A phone's labels are placed at least 80 cents apart,** and 40 from the line's ends. That this is room
+  enough on a screen is only tested, from 320 pixels wide.
 
 ### Checked by the compiler
 
 These hold for the whole page, including code that's added later.
 
-- **Only a capture replaces the saved scale.** It lives in the browser's storage. The only other code
-  that can write to that saves the tab's work, and is proved to use another area. Only the capture
+- **Only a capture replaces Latest capture.** It's a text in the browser's storage. The only other code
+  that can write a text there saves the tab's work, and is proved to use another area. Only the capture
   button and the shortcut can capture, and it's proved that the shortcut's code runs only once that
   shortcut has been recognized.
+- **Only the Voice panel can ask for another voice** while the page is open.
 - **Only a bead's own controls can ask the board to unpin it or remove it,** and only a drag or a
   bead's own keys can ask it to pull or place one.
 
@@ -113,12 +129,15 @@ These hold for the whole page, including code that's added later.
 
 - The board's var is in state/pinboard.stet, and the compiler lets no other file assign it. An
   assignment that's added to that small file isn't checked, so read any change to it.
+- The shelf's records are private to state/library.stet. A write that's added to that file, or code
+  elsewhere that opens the same records, isn't checked.
 - The check on the board starts once the page has opened. It doesn't say which board the page opens
   with, so code that saved the wrong beads before a reload, or sent the tab to another address, would
   get past it.
 - No claim says which event on a bead or a button runs its handler, that C is the capture's shortcut,
   or what a view draws.
-- The claims take the roughness of an interval and the depth of a valley as the code works them out.
+- The claims take the roughness of an interval, the depth of a valley and what makes a name as the
+  code works them out.
 
 ### Only tested
 
@@ -134,7 +153,13 @@ These hold for the whole page, including code that's added later.
 - That a second finger pins a held bead where it is, and that no press of a pin button counts twice.
 - That each held bead has one pointer on it, and that a pointer only holds a key that exists. Both
   are checked after every event in the page tests.
-- That the keys show the saved scale, and that none stays down once it's let go.
+- That keeping, choosing, renaming, removing, sending, exporting and opening a scale's link do what the
+  rules say in each tab, and leave the beads and Yours alone. shelves.tests plays two tabs against a model.
+- That changes to the shelf outlast a crash, in test/crash.py, and that two tabs can make them at the same
+  moment, in test/two_tabs.py. test/sending.py downloads a tuning, which no synthesizer has been given.
+- Which names are refused and how they're numbered, that a link that's cut short is damaged, and that
+  typing a name plays nothing.
+- That the keys show the chosen scale, and that none stays down once it's let go.
 - That a reload changes no bead and no voice, after any step, and that links and other tabs are kept
   apart from that. test/history.py tries Back in Chromium.
 - Which key runs which shortcut. test/layouts.py tries the letter rows of five keyboards in Chromium.
@@ -168,7 +193,7 @@ These hold for the whole page, including code that's added later.
 - **A capture outlasts a crash** once it's two seconds old, and is back a moment after the page opens.
   A scale that an earlier version saved is used until the next capture.
 - **A scale that can't be saved** can still be played until the next reload, and the page says that
-  it wasn't saved.
+  it wasn't saved. A change to the shelf that couldn't be saved is tried again with the next one.
 - **The keys go by their place** on the keyboard, and are labeled as on a US one. A note key always
   plays its note. Outside that row, each of the four shortcuts works by its letter, and also by its
   place on a US keyboard. If those mean different shortcuts, the letter wins.
@@ -178,7 +203,7 @@ These hold for the whole page, including code that's added later.
 
 | In site/src | |
 |-|-|
-| rules/ | Pitches, voices, roughness, beads, valleys and scales, as plain functions with their claims |
+| rules/ | Pitches, voices, roughness, beads, valleys, scales and the shelf, as plain functions with their claims |
 | sound/ | The synthesizer, which runs on the audio thread, and the port that reaches it |
 | state/ | The page's vars, and the tasks that move them on in time |
 | views/ | What's drawn, with its handlers, styles and page tests |
@@ -188,4 +213,6 @@ The scripts in test/ try what a page test can't, such as a crash or another keyb
 The page uses Stet's look, icons, dialog, toasts, tooltips and shortcuts. The scale's keys don't go
 through the shortcuts, which don't report a key's release. It leaves out extra/gestures, which merges
 all fingers into one pan or zoom where here each holds its own bead, and extra/undo, since an undo
-would move pinned beads.
+would move pinned beads. The shelf is a row of buttons in a fixed order, with no columns, so it isn't
+an extra/data_table. From and To are plain selects, since widgets/range_slider steps through numbers and
+not named keys, and those options need none of the markup that widgets/menus is for.

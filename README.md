@@ -19,6 +19,8 @@ It's written in Stet, whose pages are experimental. It has only been tried in Ch
   there drops just one, and leaves it loose.
 - **Pin a bead** with its pin button or a double click. While you hold it on a hill, press Space, or
   touch its pin button with another finger.
+- **Piano tuning** puts the loose beads on their nearest piano keys for two seconds, so that you can hear
+  them beat.
 - **Reshape the voice.** Choose a preset, turn overtones down or off, stretch them all, or bend one.
   **Yours** brings back the reshaped voice that this tab had last, whether it was made by hand or came
   from a link. It's disabled until there has been one.
@@ -26,6 +28,21 @@ It's written in Stet, whose pages are experimental. It has only been tried in Ch
 - **Keep** puts the chosen scale on a shelf, where one press chooses it again. **Copy scale link** sends
   it, and **Export** downloads it as a Scala tuning for a synthesizer.
 - **Copy link** shares the beads and the voice. **Help** lists the keys for playing without a mouse.
+
+## Piano tuning
+
+- **A press puts every loose bead on its nearest piano key,** all at once. The keys are the multiples of
+  100 cents, and a bead that's halfway goes up, as its note name does. So none moves by more than 50 cents.
+- **A pinned bead stays where it is,** even between two keys. The ticket says "every bead", but SPEC.md says
+  that pinned beads never move, and that comes first. Unpin a bead to have it tuned.
+- **A bead that's in the hand stays there,** at the same pitch, and can still be dragged.
+- **The beads then wait for two seconds,** humming, and after that roll as usual, starting slowly. Another
+  press starts the two seconds again, even if it moves nothing.
+- **Taking hold of a bead, moving one with the arrows, dropping one or a reload ends the wait.** Nothing else
+  does. That includes trying a pinned bead, a drop on a full line, an arrow that has nowhere to go, and
+  dragging or letting go of a bead that was already held.
+- **A press adds and removes no bead,** and changes neither the voice nor Yours, nor any scale, nor which is
+  chosen. The button is there on a full line, and is disabled on an empty one.
 
 ## Keeping, sending and exporting scales
 

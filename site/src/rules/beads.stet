@@ -1,6 +1,6 @@
 // Beads, and how their roughness adds up.
 import json { Json }
-import ./pitch { Ground, Pitch }
+import ./pitch { Ground, Pitch, is_nearest_piano_key }
 import ./roughness { Curve }
 
 pub const slot_count = 6
@@ -85,6 +85,27 @@ pub spec fn keeps_pins(before: Slots, after: Slots) -> Bool {
 // Every bead is still there, at the same pitch, and no other has appeared.
 pub spec fn keeps_pitches(before: Slots, after: Slots) -> Bool {
   every slot in 0..slot_count { after[slot]?.pitch == before[slot]?.pitch }
+}
+
+// Each loose bead is on its nearest piano key, and is still loose. Nothing else has changed.
+pub spec fn is_piano_tuning(before: Slots, after: Slots) -> Bool {
+  every slot in 0..slot_count {
+    if before[slot] is some(Bead { pitch: from, hold: :loose }) {
+      after[slot] is some(Bead { pitch: to, hold: :loose }) and is_nearest_piano_key(to, from)
+    } else {
+      after[slot] == before[slot]
+    }
+  }
+}
+
+// Every bead is still there, no farther than this from where it was, and no other has appeared.
+pub spec fn stays_within(cents: Int, before: Slots, after: Slots) -> Bool {
+  every slot in 0..slot_count {
+    match (before[slot], after[slot]) {
+      (some(from), some(to)) => (to.pitch - from.pitch).abs() <= cents
+      else => before[slot] == after[slot]
+    }
+  }
 }
 
 // When one bead moves, the total changes by just as much as what that bead feels. So a bead that

@@ -102,6 +102,18 @@ pub fn Board.place(edit self, slot: Slot, at: Pitch) {
   if edit @slots[slot] is some(bead) and bead.hold != :pinned { bead.pitch = at }
 }
 
+// Puts each loose bead on its nearest piano key. One that's pinned or held stays where it is.
+pub fn Board.tune_to_piano(edit self) {
+  claim beads.is_piano_tuning(old @slots, @slots)
+  claim keeps_pins(old @slots, @slots) and beads.stays_within(50, old @slots, @slots)
+
+  for slot in 0..slot_count {
+    if edit @slots[slot] is some(bead) and bead.hold == :loose {
+      bead.pitch = pitch.nearest_piano_key(bead.pitch)
+    }
+  }
+}
+
 // Draws a held bead toward its hand, as if by a rubber band. It slides freely downhill, but the
 // steeper a climb is, the farther the hand has to get ahead. That's the resistance that one feels.
 pub fn Board.follow_hand(edit self, curve: Curve, slot: Slot) {

@@ -118,3 +118,10 @@ test "a bead that's pinned while it's held stays put, whatever the hand does nex
   board.release(1)
   expect board.slots[1] == pinned(670)
 }
+
+test "piano tuning moves the loose beads, and leaves a pinned one and a held one between keys" {
+  held = Bead { pitch: 969, hold: :held(1000) }
+  var board = board_of([pinned(30), Bead { pitch: 386 }, held, Bead { pitch: -150 }])
+  board.tune_to_piano()
+  expect board == board_of([pinned(30), Bead { pitch: 400 }, held, Bead { pitch: -100 }])
+}

@@ -23,9 +23,20 @@ pub fn ratio(cents: Int) -> F64 { (F64(cents) / F64(octave)).exp2() }
 
 pub fn hertz(cents: Int) -> F64 { middle_c_hertz * ratio(cents) }
 
+// A piano has a key at each multiple of 100 cents. A pitch that's halfway between two goes up.
+pub fn nearest_piano_key(pitch: Pitch) -> Pitch {
+  claim is_nearest_piano_key(result, pitch)
+
+  (pitch + 50).floor_div(100) * 100
+}
+
+pub spec fn is_nearest_piano_key(key: Int, pitch: Int) -> Bool {
+  key % 100 == 0 and -50 < key - pitch <= 50
+}
+
 // The nearest piano key, and how many cents off it the pitch is, as in "E4 −14".
 pub fn note_name(pitch: Pitch) -> Text {
-  semitones = (pitch + 50).floor_div(100)
+  semitones = nearest_piano_key(pitch) / 100
   name = "{note_names[semitones.floor_mod(12)]}{4 + semitones.floor_div(12)}"
   off = pitch - semitones * 100
   if off == 0 { name } else if off > 0 { "{name} +{off}" } else { "{name} {signed(off)}" }

@@ -12,3 +12,12 @@ test "only a pure interval is named by its ratio" {
   expect pure == ["1:1", "6:5", "5:4", "3:2", "7:4", "2:1", "5:2", "2:3"]
   expect [700, 400, 1260, -50].map(interval_name) == ["700¢", "400¢", "1260¢", "−50¢"]
 }
+
+test nearest_piano_key {
+  349  => 300
+  350  => 400
+  -150 => -100
+  -151 => -200
+  1550 => 1600
+  700  => 700
+}

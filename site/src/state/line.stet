@@ -17,6 +17,9 @@ const top_speed = 900.0
 // An arrow key moves a bead this far if there's no valley in that direction.
 const plain_hop = 100
 
+// How long the beads stay on the piano's keys, so that they can be heard to beat.
+const piano_wait = 2s
+
 // A mouse, a finger or the arrow keys, on a bead.
 pub data Grip {
   slot: Slot,
@@ -55,7 +58,8 @@ pub live listener = if @last_touched is some(slot) and not pinboard.board.is_pin
 
 pub live landscape = Landscape.of(pinboard.board, timbre.curve, @listener)
 
-pub live is_rolling = pinboard.board.can_settle(timbre.curve)
+pub live is_rolling = not wait_on_keys.running and pinboard.board.can_settle(timbre.curve)
+pub live is_empty = pinboard.board.slots.all(bead => bead is none)
 pub live is_full = pinboard.board.slots.all(bead => bead is not none)
 
 fn last_loose(first: Board) -> Slot? {
@@ -77,6 +81,7 @@ pub fn drop(at: Pitch) -> Slot? {
   var next = pinboard.board
   slot = try next.add(Bead { pitch: at })
   pinboard.set(next)
+  end_wait()
   @last_touched = slot
   slot
 }
@@ -119,9 +124,29 @@ pub fn hop(slot: Slot, direction: Int) {
   var next = pinboard.board
   next.place(slot, nearest else (from + plain_hop * direction).clamp(pitch.lowest, pitch.highest))
   pinboard.set(next)
+  if pinboard.board.slots[slot]?.pitch != from { end_wait() }
   touch(slot)
   @has_been_moved = true
 }
+
+pub fn tune_to_piano() {
+  claim beads.is_piano_tuning(old pinboard.board.slots, pinboard.board.slots)
+  claim beads.stays_within(50, old pinboard.board.slots, pinboard.board.slots)
+
+  var next = pinboard.board
+  next.tune_to_piano()
+  pinboard.set(next)
+  wait_on_keys()
+}
+
+// While this runs, no bead moves by itself.
+action wait_on_keys() {
+  restart if running
+
+  await sleep(piano_wait)
+}
+
+pub fn end_wait() { wait_on_keys.stop() }
 
 // A second pointer on the same bead takes it over.
 pub fn grab(pointer: Int, slot: Slot, client_x: F64) {
@@ -135,6 +160,7 @@ pub fn grab(pointer: Int, slot: Slot, client_x: F64) {
   var next = pinboard.board
   next.pull(slot, at)
   pinboard.set(next)
+  if not pinboard.board.is_pinned(slot) { end_wait() }
   touch(slot)
 }
 
@@ -214,7 +240,7 @@ task let_go_on_leaving {
 }
 
 task roll {
-  run while @is_rolling or not @grips.is_empty()
+  run while not wait_on_keys.running and (@is_rolling or not @grips.is_empty())
   restart on @grips.size
 
   var stopwatch = await frames.Stopwatch.start()

@@ -71,6 +71,7 @@ fn push(slot: Slot, direction: Int) {
     pinboard.board.slots[slot] else panic("a bead that isn't pinned can be held")
   next = (hand + push_cents * direction).clamp(pitch.lowest, pitch.highest)
   line.pull(arrow_keys, next, down(on_ground(ground.relief, at).y) / 100.0)
+  if next != hand { line.end_wait() }
 }
 
 // Beads in unison are piled up so that each can be seen and caught, with the pinned ones beneath.

@@ -41,7 +41,7 @@ li {
   color: var(--night);
 }
 
-.drop {
+.drop, .piano {
   flex: 1;
   align-self: stretch;
   height: auto;
@@ -51,4 +51,6 @@ li {
   color: var(--dim);
 }
 
-.drop:hover { color: var(--ink) }
+.piano { border-style: solid }
+
+.drop:hover, .piano:enabled:hover { color: var(--ink) }

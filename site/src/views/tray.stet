@@ -3,6 +3,7 @@ import icons { Icon }
 import ../rules/beads { Bead, Hold, Slot }
 import ../rules/pitch
 import ../state/line
+import ../state/mixer
 import ../state/pinboard
 import ./bead { name_of }
 
@@ -33,7 +34,19 @@ pub view Tray() {
         </button>
       </li>
     }
+    <li><PianoButton/></li>
   </ul>
+}
+
+view PianoButton() {
+  fn press() {
+    line.tune_to_piano()
+    mixer.wake()
+  }
+
+  <button class="piano" disabled={line.is_empty} on.click={press()}>
+    <Icon name={icons.piano}/>"Piano tuning"
+  </button>
 }
 
 view Chip(slot: Slot, each: Bead) {

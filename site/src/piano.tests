@@ -1,6 +1,8 @@
 // Piano tuning, and the two seconds for which the beads then wait.
-import test_tabs { BrowserTab, css, open_tab, wait }
-import ./helpers { Ear, grab, mute, notes_played, pitch_of, pitches_heard, scales_listed, valleys }
+import test_tabs { BrowserTab, css, open_blank_tab, open_tab, wait }
+import ./helpers {
+  Ear, grab, mute, notes_played, pitch_of, pitches_heard, point_at, scales_listed, valleys,
+}
 import ./sound/speaker { Speaker }
 
 with test_tabs, Speaker = Ear {}
@@ -201,4 +203,69 @@ test "nothing else ends the wait, or makes it longer" {
   expect tab.attribute(css("#bead-1"), "aria-valuenow") == "400"
   wait(400ms)
   expect tab.attribute(css("#bead-1"), "aria-valuenow") != "400"
+}
+
+// Amber's valley goes when Sky is tuned, so its hand would draw it down the slope at once.
+test "a held bead stays where it is, and neither dragging it nor letting go ends the wait" {
+  set_time_limit(120s)
+  tab = open_scene("/?beads=p0_386_1088&voice=strings")
+  grab(tab, "Amber")
+  point_at(tab, 400)
+  wait(500ms)
+  expect pitches(tab) == [0, 386, 1088]
+  tab.press_in("Piano tuning", "enter")
+  wait(500ms)
+  expect pitches(tab) == [0, 386, 1100] and tab.count(css("#bead-1.held")) == 1
+  point_at(tab, 580)
+  dragged = pitch_of(tab, "Amber")
+  wait(500ms)
+  tab.pointer_up()
+  wait(900ms)
+  expect dragged > 500 and pitches(tab) == [0, dragged, 1100]
+  wait(1s)
+  expect pitch_of(tab, "Sky") != 1100
+}
+
+test "a bead that Shift holds stays in the hand, and its next arrow ends the wait" {
+  tab = open_scene(major_chord)
+  tab.focus("Sky bead")
+  tab.key_down("shift")
+  tab.press("right")
+  tab.click("Piano tuning")
+  wait(500ms)
+  expect pitches(tab) == [0, 400, 702] and tab.count(css("#bead-2.held")) == 1
+  tab.press("right")
+  wait(1s)
+  expect pitch_of(tab, "Amber") != 400
+}
+
+fn open_on_phone(address: Str) -> BrowserTab {
+  tab = open_blank_tab()
+  tab.add_touch_screen()
+  tab.resize(390, 1800)
+  tab.visit(address)
+  tab.set_frame_rate(20)
+  wait(2s)
+  tab
+}
+
+test "a tap tunes a full line on a phone, which doesn't scroll sideways" {
+  set_time_limit(120s)
+  tab = open_on_phone("/?beads=p0_386_702_969_1200_1586&voice=strings")
+  tab.tap("Piano tuning")
+  expect pitches_heard() == [0, 400, 700, 1000, 1200, 1600]
+  expect not tab.overflows_horizontally(css("html"))
+}
+
+test "a second finger presses the button while the first holds a bead or a key" {
+  set_time_limit(120s)
+  tab = open_on_phone(major_chord)
+  tab.press("c")
+  holds_bead = each(true, false)
+  tab.finger_down(css(if holds_bead { "#bead-2" } else { ".key:first-child" }), 20.0, 20.0)
+  tab.finger_down("Piano tuning", 20.0, 20.0, finger: 2)
+  tab.finger_up(finger: 2)
+  tab.finger_up()
+  wait(1.5s)
+  expect pitches(tab) == [0, 400, if holds_bead { 702 } else { 700 }]
 }

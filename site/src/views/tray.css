@@ -51,6 +51,6 @@ li {
   color: var(--dim);
 }
 
-.piano { border-style: solid }
+.piano { border-style: solid; color: var(--ink) }
 
-.drop:hover, .piano:enabled:hover { color: var(--ink) }
+.drop:hover { color: var(--ink) }

@@ -2,6 +2,7 @@
 import icons { Icon }
 import ../rules/beads { Bead, Hold, Slot }
 import ../rules/pitch
+import ../state/keys
 import ../state/line
 import ../state/mixer
 import ../state/pinboard
@@ -39,12 +40,22 @@ pub view Tray() {
 }
 
 view PianoButton() {
+  live is_holding = not line.grips.is_empty()
+
   fn press() {
     line.tune_to_piano()
     mixer.wake()
   }
 
-  <button class="piano" disabled={line.is_empty} on.click={press()}>
+  <button
+    class="piano"
+    disabled={line.is_empty}
+    on.click={press()}
+    // A browser may send no click while another finger is down. If it does, twice is as good as once.
+    on.pointerdown={if event.touch and (@is_holding or keys.is_pointed_at) { press() }}
+    // Shift only holds a bead for as long as that has the focus.
+    on.mousedown={if @is_holding { event.prevent_default() }}
+  >
     <Icon name={icons.piano}/>"Piano tuning"
   </button>
 }

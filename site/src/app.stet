@@ -55,7 +55,8 @@ claim never uses Board.remove except [line.remove]
 claim never uses line.toggle_pin except [bead.OnRidge, tray.PinButton]
 claim never uses line.remove except [bead.press, tray.RemoveButton]
 
-// Apart from rolling, a bead goes somewhere else only by a drag, by its own keys or by Piano tuning.
+// Apart from rolling, a bead goes somewhere else only by a drag, by its own keys or by Piano
+// tuning.
 claim never uses Board.place except [Board.follow_hand, bead.press]
 claim never uses Board.pull except [line.grab, line.pull]
 claim never uses line.pull except [stage.drag, bead.press]

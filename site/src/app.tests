@@ -54,6 +54,7 @@ test "the shortcuts do what the help says" {
   expect tab.has_text(css(".help"), "also by its place on a US keyboard")
   expect tab.has_text(css(".help"), "tap its pin button with another finger")
   for control in [
+    "Piano tuning puts each bead on its nearest piano key",
     "Keep copies",
     "renames it",
     "removes it",

@@ -27,6 +27,11 @@ pub view Help<T: Copy + Equal + Owned>(commands: [Command<T>], on.close) {
         "Tab to a bead, and the arrows hop between valleys, Enter pins it and Delete removes it."
       </li>
       <li>"Hold Shift, and the arrows push it uphill. Let go of Shift, and it rolls."</li>
+      <li>
+        "Piano tuning puts each bead on its nearest piano key, unless it's pinned or in your hand. "
+        "They wait there for two seconds, so that you can hear them beat, and then roll. Press it "
+        "again to listen for longer. Taking hold of a bead, moving one or dropping one ends the wait."
+      </li>
     </ul>
     <h3>"Voice"</h3>
     <p>"To bend an overtone, first click its bar, or tab to that and press Enter."</p>

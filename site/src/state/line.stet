@@ -35,6 +35,10 @@ pub data Grip {
 var last_touched = last_loose(pinboard.board)
 pub var has_been_moved = false
 
+// After a piano tuning, no bead moves by itself until the wait is over.
+var is_waiting = false
+var tunings = 0
+
 // By the pointer's id, since each finger can hold a bead.
 pub var grips = Map<Int, Grip>()
 
@@ -58,7 +62,7 @@ pub live listener = if @last_touched is some(slot) and not pinboard.board.is_pin
 
 pub live landscape = Landscape.of(pinboard.board, timbre.curve, @listener)
 
-pub live is_rolling = not wait_on_keys.running and pinboard.board.can_settle(timbre.curve)
+pub live is_rolling = not @is_waiting and pinboard.board.can_settle(timbre.curve)
 pub live is_empty = pinboard.board.slots.all(bead => bead is none)
 pub live is_full = pinboard.board.slots.all(bead => bead is not none)
 
@@ -77,6 +81,8 @@ pub fn drop(at: Pitch) -> Slot? {
     pinboard.board.slots == old pinboard.board.slots
       and every bead in pinboard.board.slots { bead is not none }
   }
+
+  claim @is_waiting == (old @is_waiting and result is none)
 
   var next = pinboard.board
   slot = try next.add(Bead { pitch: at })
@@ -117,6 +123,8 @@ pub fn toggle_pin(slot: Slot) {
 pub fn hop(slot: Slot, direction: Int) {
   claim keeps_pins(old pinboard.board.slots, pinboard.board.slots)
   claim changes_only(slot, old pinboard.board.slots, pinboard.board.slots)
+  claim @is_waiting
+    == (old @is_waiting and pinboard.board.slots[slot] == (old pinboard.board.slots)[slot])
 
   from = pinboard.board.slots[slot]?.pitch else return
   valleys = Landscape.of(pinboard.board, timbre.curve, slot).valleys()
@@ -132,26 +140,22 @@ pub fn hop(slot: Slot, direction: Int) {
 pub fn tune_to_piano() {
   claim beads.is_piano_tuning(old pinboard.board.slots, pinboard.board.slots)
   claim beads.stays_within(50, old pinboard.board.slots, pinboard.board.slots)
+  claim @is_waiting
 
   var next = pinboard.board
   next.tune_to_piano()
   pinboard.set(next)
-  wait_on_keys()
+  @is_waiting = true
+  @tunings += 1
 }
 
-// While this runs, no bead moves by itself.
-action wait_on_keys() {
-  restart if running
-
-  await sleep(piano_wait)
-}
-
-pub fn end_wait() { wait_on_keys.stop() }
+pub fn end_wait() { @is_waiting = false }
 
 // A second pointer on the same bead takes it over.
 pub fn grab(pointer: Int, slot: Slot, client_x: F64) {
   claim keeps_pins(old pinboard.board.slots, pinboard.board.slots)
   claim keeps_pitches(old pinboard.board.slots, pinboard.board.slots)
+  claim @is_waiting == (old @is_waiting and pinboard.board.slots[slot]?.hold is not some(:held(_)))
 
   at = pinboard.board.slots[slot]?.pitch else return
   let_go(pointer)
@@ -239,8 +243,16 @@ task let_go_on_leaving {
   }
 }
 
+task time_the_wait {
+  run while @is_waiting
+  restart on @tunings
+
+  await sleep(piano_wait)
+  end_wait()
+}
+
 task roll {
-  run while not wait_on_keys.running and (@is_rolling or not @grips.is_empty())
+  run while not @is_waiting and (@is_rolling or not @grips.is_empty())
   restart on @grips.size
 
   var stopwatch = await frames.Stopwatch.start()

@@ -51,7 +51,8 @@ view PianoButton() {
     class="piano"
     disabled={line.is_empty}
     on.click={press()}
-    // A browser may send no click while another finger is down. If it does, twice is as good as once.
+    // A browser may send no click while another finger is down. If it does, twice is as good as
+    // once.
     on.pointerdown={if event.touch and (@is_holding or keys.is_pointed_at) { press() }}
     // Shift only holds a bead for as long as that has the focus.
     on.mousedown={if @is_holding { event.prevent_default() }}

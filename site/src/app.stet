@@ -62,6 +62,15 @@ claim never uses Board.pull except [line.grab, line.pull]
 claim never uses line.pull except [stage.drag, bead.press]
 claim never uses Board.tune_to_piano except [tray.PianoButton]
 
+// Only taking hold of a bead, moving one with the arrows or dropping one cuts the wait short.
+claim never uses line.end_wait except [
+  line.grab,
+  line.hop,
+  bead.push,
+  line.drop,
+  line.time_the_wait,
+]
+
 // Only the voice's own panel changes the voice, so nothing that's done with a scale can.
 claim never uses Voices.use except [voice_panel.VoicePanel]
 

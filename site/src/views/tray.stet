@@ -2,6 +2,7 @@
 import icons { Icon }
 import ../rules/beads { Bead, Hold, Slot }
 import ../rules/pitch
+import ../state/choice
 import ../state/keys
 import ../state/line
 import ../state/mixer
@@ -40,6 +41,10 @@ pub view Tray() {
 }
 
 view PianoButton() {
+  // It changes no scale, nor the choice of one. app.stet keeps it from the voice.
+  claim never uses Storage.set
+  claim never uses choice.choose
+
   live is_holding = not line.grips.is_empty()
 
   fn press() {

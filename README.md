@@ -138,6 +138,10 @@ These hold for the whole page, including code that's added later.
   that can write a text there saves the tab's work, and is proved to use another area. Only the capture
   button and the shortcut can capture, and it's proved that the shortcut's code runs only once that
   shortcut has been recognized.
+- **Only state/library.stet can write where the kept scales are stored.** Other code can't open the shelf's
+  records, write the browser's files or reach its database. It can only ask the library to keep, rename or
+  remove a scale, and can't call a function that's added there. test/lost_scales.py tries five edits that
+  would have Export remove a scale without asking.
 - **Only the Voice panel can ask for another voice** while the page is open.
 - **Only a bead's own controls can ask the board to unpin it or remove it,** and only a drag or a
   bead's own keys can ask it to pull or place one.
@@ -146,8 +150,8 @@ These hold for the whole page, including code that's added later.
 
 - The board's var is in state/pinboard.stet, and the compiler lets no other file assign it. An
   assignment that's added to that small file isn't checked, so read any change to it.
-- The shelf's records are private to state/library.stet. A write that's added to that file, or code
-  elsewhere that opens the same records, isn't checked.
+- No claim can name the shelf's records, so package.stet keeps them to state/library.stet. A task that's
+  added to that small file, or a change to its `write` or `remove`, isn't checked, so read any change to it.
 - The check on the board starts once the page has opened. It doesn't say which board the page opens
   with, so code that saved the wrong beads before a reload, or sent the tab to another address, would
   get past it.

@@ -1,12 +1,6 @@
 #!/usr/bin/env python3
 """Adds code that would move a pin to a copy of the project, and expects `stet prove` to refuse it."""
-import pathlib
-import shutil
-import subprocess
-import sys
-import tempfile
-
-PROJECT = pathlib.Path(__file__).resolve().parent.parent
+from support.edits import expect_edits_refused
 
 ON_RESIZE = """
 task start_over {
@@ -30,16 +24,7 @@ UNPROVED = "It couldn't prove `keeps_pins(@board.slots, next.slots)`"
 
 
 def expect_refusal(file, code, reason, imports=""):
-    with tempfile.TemporaryDirectory() as folder:
-        copy = pathlib.Path(folder, "project")
-        shutil.copytree(PROJECT, copy, ignore=shutil.ignore_patterns(".git", "tmp", "test"))
-        source = copy / "site/src" / file
-        source.write_text(imports + source.read_text("utf-8") + code, "utf-8")
-        run = subprocess.run(["stet", "prove"], cwd=copy, capture_output=True, encoding="utf-8")
-
-    said = run.stdout + run.stderr
-    if run.returncode == 0 or reason not in said:
-        sys.exit(f"Expected a refusal that says {reason!r} for {code}but got:\n{said}")
+    expect_edits_refused({file: lambda source: imports + source + code}, reason)
 
 
 for change, reason in [

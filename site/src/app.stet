@@ -28,7 +28,8 @@ with Speaker = WebAudio {}
 
 const config = site.Config { base: "./" }
 
-// Nothing but a capture can replace the latest capture. Files, such as the shelf's, are kept apart.
+// Nothing but a capture can replace the latest capture. Files, such as the shelf's, are kept apart,
+// and package.stet says who may write those.
 claim never uses Storage.set except [keys.keep, memory.save, Storage.set_file]
 claim never uses keys.keep except [keys.capture]
 

@@ -1,5 +1,5 @@
-// The kept scales, which the browser's tabs share. No other file can reach `saved`, so every change
-// comes through these functions. No claim would see a call of `@saved` that's added here.
+// The kept scales, which the browser's tabs share. package.stet lets no other file open them, so
+// every change comes through these functions. No check would see a task that's added here.
 import storage
 import ../rules/names { Name }
 import ../rules/shelf { Entry, Kept, Named }
@@ -21,6 +21,7 @@ pub type Keeping = added(Name) | already_there(Name) | unread
 pub fn keep(offered: Named) -> Keeping {
   // It saves just the scale that's offered, and never in another's place.
   claim before write(id, kept) { kept.scale == offered.scale and not @saved.all.has(id) }
+  claim never uses Storage.set except [write]
 
   if not @is_read { return :unread }
   id = shelf.id_of(offered.scale)
@@ -33,6 +34,7 @@ pub fn keep(offered: Named) -> Keeping {
 // Returns false if the scale has gone, and fails if the name is refused.
 pub fn rename(id: Str, typed: Str) -> Bool {
   claim before write(written, _) { written == id }
+  claim never uses Storage.set except [write]
 
   kept = @saved.all.get(id) else return false
   others = @entries.filter(entry => entry.id != id).map(entry => entry.name)

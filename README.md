@@ -79,8 +79,8 @@ It's written in Stet, whose pages are experimental. It has only been tried in Ch
 The proofs cover the rules, and also the page's own functions that change the beads or save a
 scale. Those second ones rest on Stet's model of a page, which is experimental.
 
-- **Pinned beads never move.** Settling, grabbing, dragging, letting go, hopping and dropping leave
-  every pinned bead pinned at the same pitch, and so must any method that's added to `Board`.
+- **Pinned beads never move.** Settling, grabbing, dragging, letting go, hopping, dropping and piano tuning
+  leave every pinned bead pinned at the same pitch, and so must any method that's added to `Board`.
   Pinning, unpinning or removing a bead changes no other bead. Toggling a pin always toggles it, and
   leaves the pitch alone.
 - **Code that replaces the board keeps every pin,** whichever event runs it, and whether the new
@@ -95,6 +95,10 @@ scale. Those second ones rest on Stet's model of a page, which is experimental.
 - **A dragged bead** ends each pull still held, between where it was and the hand, and within
   `longest_tether` of the hand, which is 80 cents. It stops short only at a climb, and a hand within
   half that distance can't start it up a firm one.
+- **Piano tuning puts each loose bead on its nearest key,** upward from halfway, and changes no pinned or
+  held one. It moves none by more than 50 cents, adds and removes none, and starts the wait. A grab, a hop or
+  a drop ends the wait exactly when it does hold, move or add a bead. That the beads stay still during the
+  wait, and for how long, is only tested.
 - **A settling step never increases the total computed roughness,** in the current voice. A step that
   moves anything lowers it. It moves only loose beads, by a cent at most. If it moves nothing, no
   loose bead could get smoother by moving a cent.
@@ -144,12 +148,15 @@ These hold for the whole page, including code that's added later.
   would have Export remove a scale without asking.
 - **Only the Voice panel can ask for another voice** while the page is open.
 - **Only a bead's own controls can ask the board to unpin it or remove it,** and only a drag or a
-  bead's own keys can ask it to pull or place one.
+  bead's own keys can ask it to pull or place one. Only the Piano tuning button can ask it to tune them.
+- **Piano tuning can't ask for another voice, save a scale or choose one.** Only a grab, an arrow, a
+  drop or the two seconds' end can ask for its wait to end.
 
 ### Where those stop
 
 - The board's var is in state/pinboard.stet, and the compiler lets no other file assign it. An
-  assignment that's added to that small file isn't checked, so read any change to it.
+  assignment that's added to that small file isn't checked, so read any change to it. Nor is one to the
+  wait's var, in state/line.stet.
 - No claim can name the shelf's records, so package.stet keeps them to state/library.stet. A task that's
   added to that small file, or a change to its `write` or `remove`, isn't checked, so read any change to it.
 - The check on the board starts once the page has opened. It doesn't say which board the page opens
@@ -168,6 +175,8 @@ These hold for the whole page, including code that's added later.
   valleys that are labeled. sessions.tests plays sessions against a model of both.
 - That the meter shows the total, that released beads go on rolling until they rest, that those which
   are locked together slide as one, and that the arrows hop to the next valley.
+- That tuned beads hum and stay still for two seconds from the latest press, and then start slowly. That a
+  reload or Shift and an arrow ends the wait, and that the keyboard and a second finger can press the button.
 - That the hand goes just as far as the pointer, wherever the bead was caught, that Shift and the
   arrows drag as a pointer does, that a slow double click still pins, and that one on an empty spot
   drops one loose bead.

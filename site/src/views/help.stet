@@ -30,7 +30,8 @@ pub view Help<T: Copy + Equal + Owned>(commands: [Command<T>], on.close) {
       <li>
         "Piano tuning puts each bead on its nearest piano key, unless it's pinned or in your hand. "
         "They wait there for two seconds, so that you can hear them beat, and then roll. Press it "
-        "again to listen for longer. Taking hold of a bead, moving one or dropping one ends the wait."
+        "again to listen for longer. Taking hold of a bead, moving one with the arrows or dropping "
+        "one ends the wait."
       </li>
     </ul>
     <h3>"Voice"</h3>

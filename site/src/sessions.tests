@@ -28,6 +28,7 @@ type Aside =
   | link
   | leave
   | pause
+  | piano
 
 type Step = on(Slot, OnBead) | drop | choose(Preset) | capture_button | capture_key | aside(Aside)
 
@@ -80,7 +81,12 @@ fn step_aside(tab: BrowserTab, aside: Aside) {
     :keys_voice => tab.click("Keys use the current voice")
     :mute => tab.press("m")
     :stretch => tab.type("Stretch them all", "1260")
-    :bend => tab.type(css("[aria-label^='Bend overtone']"), "40")
+    :bend => {
+      // A removed overtone can't be bent, and every preset has this one.
+      slider = css("[aria-label^='Bend overtone']")
+      if tab.is_disabled(slider) { tab.press_in("Level of overtone 2", "enter") }
+      tab.type(slider, "40")
+    }
     :level => tab.type("Level of overtone 2", "55")
     :overtone => {
       tab.click("Overtone 3")
@@ -98,6 +104,7 @@ fn step_aside(tab: BrowserTab, aside: Aside) {
       tab.show()
     }
     :pause => wait(500ms)
+    :piano => tab.click("Piano tuning")
   }
 }
 

@@ -76,29 +76,28 @@ It's written in Stet, whose pages are experimental. It has only been tried in Ch
 
 ### Proved
 
-The proofs cover the rules, and also the page's own functions that change the beads or save a
-scale. Those second ones rest on Stet's model of a page, which is experimental.
+The proofs cover the rules, and the page's own code that moves beads or asks for a scale to be saved.
+Those about the page rest on Stet's model of one, which is experimental. **That anything really gets saved,
+and comes back afterward, is only tested.** That goes for the beads, Yours, a capture and the shelf.
 
 - **Pinned beads never move.** Settling, grabbing, dragging, letting go, hopping, dropping and piano tuning
   leave every pinned bead pinned at the same pitch, and so must any method that's added to `Board`.
   Pinning, unpinning or removing a bead changes no other bead. Toggling a pin always toggles it, and
   leaves the pitch alone.
-- **Code that replaces the board keeps every pin,** whichever event runs it, and whether the new
-  board is the first one, an earlier one or any other. It has to call `pinboard.set`, and `stet prove`
-  refuses a call that isn't proved to. test/moved_pins.py tries six edits that would lose a pin.
-- **A board that's restored from saved beads** has each in the same slot at the same pitch, with its pin.
-  That a reload finds the beads that were last on show is only tested.
+- **Code that replaces all the beads at once keeps every pin,** whichever event runs it. It has to call
+  `pinboard.set`, and `stet prove` refuses a call that might move a pin. test/moved_pins.py tries six
+  such edits.
+- **Restoring saved beads** gives each the color, pitch and pin that it was saved with.
 - **A bead's controls act on that bead alone** when they pin it or remove it. Of the keys that it
   hears, only Enter and Space pin it, only Delete and Backspace remove it, and only arrows make it hop.
-- **Grabbing a bead or letting it go moves nothing.** A drop takes an empty slot, and is refused only
+- **Grabbing a bead or letting it go moves nothing.** A drop changes no other bead, and is refused only
   if the line is full.
-- **A dragged bead** ends each pull still held, between where it was and the hand, and within
-  `longest_tether` of the hand, which is 80 cents. It stops short only at a climb, and a hand within
-  half that distance can't start it up a firm one.
+- **A dragged bead follows the hand.** It stays held, never passes the hand, and lags by 80 cents at most.
+  It lags only on a climb, and a hand within 40 cents can't start it up a steep one.
 - **Piano tuning puts each loose bead on its nearest key,** upward from halfway, and changes no pinned or
-  held one. It moves none by more than 50 cents, adds and removes none, and starts the wait. A grab, a hop or
-  a drop ends the wait exactly when it does hold, move or add a bead. That the beads stay still during the
-  wait, and for how long, is only tested.
+  held one. It moves none by more than 50 cents, adds and removes none, and starts the wait. Taking hold of a
+  bead, hopping one with an arrow or dropping one ends the wait, unless the attempt does nothing. That the
+  beads stay still during the wait, and for how long, is only tested.
 - **A settling step never increases the total computed roughness,** in the current voice. A step that
   moves anything lowers it. It moves only loose beads, by a cent at most. If it moves nothing, no
   loose bead could get smoother by moving a cent.
@@ -110,19 +109,18 @@ scale. Those second ones rest on Stet's model of a page, which is experimental.
   25 cents above the last. A valley is left out only for others that are at least as deep: one that's
   nearer than 25 cents, or twelve that take all the keys. A capture is refused exactly when there's
   no valley.
-- **What a capture saves** is the scale of the current landscape, with the current voice. Its root is
-  the lowest bead that shapes that landscape.
+- **A capture is made from the current landscape and voice.** Its root is the lowest bead that shapes
+  that landscape.
 - **A preset can't wipe your voice.** While a reshaped voice is in use, it's the one that Yours holds,
-  and choosing a preset leaves Yours as it was. That the button brings it back, and that it lasts
-  through a reload, is only tested.
-- **Each note has one key.** There are as many key caps as a scale can have notes, each with its own
-  letter and its own key on the keyboard. Given the keys that are down, the tones that are made for
-  them are just those keys' notes. A press that's taken as a note never runs a shortcut.
-- **Keeping and renaming change no kept scale's notes, root, voice or place.** Keep saves the scale that
-  it's given, last on the shelf and never over another. That's proved of the shelf as the tab last
-  heard of it. What happens when two tabs act at once is only tested.
-- **The shelf lists each saved scale once, as it was saved,** and no two of its names are alike,
-  ignoring case. Their order is only tested.
+  and choosing a preset leaves Yours as it was. That the button brings it back is only tested.
+- **Each note has one key,** with its own letter and its own place on the keyboard. The keys that are down
+  play just their own notes, and a press that plays a note never runs a shortcut. Which keys are down,
+  which scale they play and the sound itself are only tested.
+- **Keeping and renaming change no kept scale's notes, root, voice or place.** Keep can add only the scale
+  that it's given, and never over another. That it goes last on the shelf is only tested, and so is what
+  happens when two tabs act at once.
+- **The shelf lists each saved scale once, with its notes, root and voice,** and no two of its names are
+  alike, ignoring case. That each shows the right name, in the right order, is only tested.
 - **A scale is removed only after a yes.** That it's the one that the question named is only tested.
 - **A scale's link reads back as exactly its name, notes, root and voice.** That's proved of the text
   after the `?`, whenever writing and reading it end without a panic. Whatever any link offers has 1 to
@@ -131,17 +129,16 @@ scale. Those second ones rest on Stet's model of a page, which is experimental.
 - **An export starts from the root and its voice's octave** if both have keys, and otherwise from the
   lowest and highest. It's refused exactly when From and To aren't two keys in rising order. Its steps
   are the notes above From, up to To, in cents above From. Writing them as lines is only tested.
-- **A phone's labels are placed at least 80 cents apart,** and 40 from the line's ends. That this is room
-  enough on a screen is only tested, from 320 pixels wide.
+- **On a phone, the valleys' labels are at least 80 cents apart,** and 40 from the line's ends. That this
+  is room enough on a screen is only tested, from 320 pixels wide.
 
 ### Checked by the compiler
 
-These hold for the whole page, including code that's added later.
+These hold for the whole page, including code that's added later, except in the files that are named
+under "Where those stop".
 
-- **Only a capture replaces Latest capture.** It's a text in the browser's storage. The only other code
-  that can write a text there saves the tab's work, and is proved to use another area. Only the capture
-  button and the shortcut can capture, and it's proved that the shortcut's code runs only once that
-  shortcut has been recognized.
+- **Only a capture replaces Latest capture.** Only the capture button and its shortcut can capture, and no
+  other code can write where that scale is stored.
 - **Only state/library.stet can write where the kept scales are stored.** Other code can't open the shelf's
   records, write the browser's files or reach its database. It can only ask the library to keep, rename or
   remove a scale, and can't call a function that's added there. test/lost_scales.py tries five edits that
@@ -154,12 +151,13 @@ These hold for the whole page, including code that's added later.
 
 ### Where those stop
 
-- The board's var is in state/pinboard.stet, and the compiler lets no other file assign it. An
-  assignment that's added to that small file isn't checked, so read any change to it. Nor is one to the
-  wait's var, in state/line.stet.
-- No claim can name the shelf's records, so package.stet keeps them to state/library.stet. A task that's
-  added to that small file, or a change to its `write` or `remove`, isn't checked, so read any change to it.
-- The check on the board starts once the page has opened. It doesn't say which board the page opens
+- The file that holds a thing can still change it unchecked, so read any change to these files in state/:
+  pinboard.stet for the beads, line.stet for the wait, timbre.stet for the voice and Yours, choice.stet for
+  the choice of scale, and keys.stet for Latest capture. A function that's added to timbre.stet could wipe
+  Yours, and Piano tuning could call it.
+- The same goes for the shelf, in state/library.stet. A task that's added there, or a change to its `write`
+  or `remove`, isn't checked.
+- The check on pins starts once the page has opened. It doesn't say which beads the page opens
   with, so code that saved the wrong beads before a reload, or sent the tab to another address, would
   get past it.
 - No claim says which event on a bead or a button runs its handler, that C is the capture's shortcut,

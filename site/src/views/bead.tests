@@ -1,5 +1,6 @@
+import random
 import test_tabs { BrowserTab, css, open_blank_tab, wait }
-import ../helpers { Ear, notes_played, pitch_of, x_at }
+import ../helpers { Ear, grab, notes_played, pitch_of, x_at }
 import ../sound/speaker { Speaker }
 
 with test_tabs, Speaker = Ear {}
@@ -70,4 +71,118 @@ test "Space pins the second of two held beads, and leaves the first in the hand"
   take_hold(tab, "Amber", finger: 2)
   tab.press("space")
   expect holds(tab) == "pinned pinned held"
+}
+
+// All that a stray press could change, apart from the beads.
+fn rest_of(tab: BrowserTab) -> Text {
+  shown = tab.texts(css(".voice-name, output, .summary, .key, .scales li, .toast, dialog, .row"))
+  "{shown.join("|")} {tab.count(css(".key.down, input:checked, [aria-pressed='true']:not(.icon)"))}"
+}
+
+const controls: List<Text> = [
+  "Pearl bead",
+  "Amber bead",
+  "Pin Pearl",
+  "Pin Sky",
+  "Remove Amber",
+  "Drop a bead",
+  "Bell",
+  "Overtone 2",
+  "Capture the valleys",
+  "Key Q, C4",
+  "Beads hum",
+  "Keep",
+  "Mute",
+  "Help",
+]
+
+type Focused = before_taking | while_holding | with_space_down
+
+test "Space pins the held bead and does nothing else, whatever has the focus and since when" {
+  set_time_limit(120s)
+  (focused, by_finger) = (each(Focused.all), each(true, false))
+  tab = open_touch_screen("p0_p450_702")
+  tab.press("c")
+  tab.click("Reed")
+  wait(4s)
+  before = rest_of(tab)
+  for control in controls {
+    // On a bead, Space would act as it went down.
+    if focused == :with_space_down and control.ends_with("bead") { continue }
+    if focused != :while_holding { tab.focus(control) }
+    if focused == :with_space_down { tab.key_down("space") }
+    if by_finger { take_hold(tab, "Sky") } else { grab(tab, "Sky") }
+    if focused == :with_space_down { tab.key_up("space") }
+    if focused == :while_holding { tab.focus(control) }
+    tab.press("ctrl+space")
+    expect holds(tab) == "pinned pinned held"
+    at = pitch_of(tab, "Sky")
+    tab.key_down("space")
+    tab.key_repeat("space")
+    tab.key_up("space")
+    expect rest_of(tab) == before
+    if by_finger { tab.finger_up() } else { tab.pointer_up() }
+    expect holds(tab) == "pinned pinned pinned" and pitch_of(tab, "Sky") == at
+    tab.click("Pin Sky")
+    wait(700ms)
+  }
+}
+
+test "each press of a key goes to the last taken of the beads that are still held" {
+  set_time_limit(120s)
+  var rng = random.new(u64(each(1..=8)))
+  tab = open_touch_screen("p0_386_702_1200_1586")
+  var model: List<Text> = ["pinned", "held", "held", "held", "held"]
+  var taken = [1, 2, 3, 4][..].map(slot => slot)
+  rng.shuffle(edit taken)
+  tab.focus("Pearl bead")
+  for slot in taken { take_hold(tab, name_of(Slot(slot)), finger: slot) }
+  lifted = taken.remove(rng.below(taken.size))
+  tab.finger_up(finger: lifted)
+  model[lifted] = "loose"
+  for slot in taken.reversed() {
+    key = ["space", "enter", "delete"][rng.below(3)]
+    tab.key_down(key)
+    tab.key_repeat(key)
+    tab.key_up(key)
+    model[slot] = if key == "delete" { "" } else { "pinned" }
+    expect holds(tab) == model.filter(hold => hold != "").join(" ")
+  }
+}
+
+test "a bead that Shift holds stays held until a later one takes the arrows" {
+  set_time_limit(120s)
+  tab = open_touch_screen("p0_386_702_1200")
+  tab.focus("Amber bead")
+  tab.key_down("shift")
+  tab.press("right")
+  take_hold(tab, "Sky")
+  tab.press("space")
+  expect holds(tab) == "pinned held pinned loose"
+  take_hold(tab, "Rose", finger: 2)
+  for _ in 0..10 { tab.press("right") }
+  expect holds(tab) == "pinned loose pinned held" and pitch_of(tab, "Rose") > 1200
+  tab.key_up("shift")
+  expect holds(tab) == "pinned loose pinned loose"
+}
+
+test "a finger on a pinned bead gives it the keys, unless another bead is held" {
+  set_time_limit(120s)
+  is_holding = each(true, false)
+  tab = open_touch_screen("p0_p450_702")
+  tab.focus("Amber bead")
+  if is_holding { take_hold(tab, "Sky", finger: 2) }
+  take_hold(tab, "Pearl")
+  tab.press("space")
+  expect holds(tab) == if is_holding { "pinned pinned pinned" } else { "loose pinned loose" }
+}
+
+test "a dialog keeps its keys while a bead is held" {
+  set_time_limit(120s)
+  tab = open_touch_screen("p0_702")
+  take_hold(tab, "Amber")
+  tab.press("?")
+  tab.press("delete")
+  tab.press_in("Close", "space")
+  expect tab.count(css("dialog[open]")) == 0 and holds(tab) == "pinned held"
 }

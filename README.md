@@ -19,6 +19,9 @@ It's written in Stet, whose pages are experimental. It has only been tried in Ch
   there drops just one, and leaves it loose.
 - **Pin a bead** with its pin button or a double click. While you hold it on a hill, press Space, or
   touch its pin button with another finger.
+- **Space pins the bead that's held,** whatever has the focus, unless a dialog is open. If several are held,
+  that's the last taken. A bead takes the focus as it's grabbed, so its other keys reach it too, unless you
+  then move the focus off the stage.
 - **Piano tuning** puts the loose beads on their nearest piano keys for two seconds, so that you can hear
   them beat.
 - **Reshape the voice.** Choose a preset, turn overtones down or off, stretch them all, or bend one.

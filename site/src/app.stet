@@ -53,8 +53,9 @@ claim never uses Board.toggle_pin except [line.toggle_pin]
 claim never uses Board.remove except [line.remove]
 
 // Only a bead's own controls can unpin it or remove it.
-claim never uses line.toggle_pin except [bead.OnRidge, tray.PinButton]
+claim never uses line.toggle_pin except [bead.OnRidge, bead.press, tray.PinButton]
 claim never uses line.remove except [bead.press, tray.RemoveButton]
+claim never uses bead.press_held except [stage.Stage, key_down]
 
 // Apart from rolling, a bead goes somewhere else only by a drag, by its own keys or by Piano
 // tuning.
@@ -104,6 +105,8 @@ fn by_letter_or_place(event: KeyEvent) -> KeyEvent {
 }
 
 fn key_down(event: KeyEvent) {
+  // Space pins a held bead even if the focus has been moved off the stage since it was taken.
+  if event.key == " " { bead.press_held(event) }
   if keyboard.key_down(event) or event.repeat { return }
   shortcut = @shortcut_listener.press(by_letter_or_place(event), commands) else return
   match shortcut {

@@ -39,8 +39,12 @@ pub var has_been_moved = false
 var is_waiting = false
 var tunings = 0
 
-// By the pointer's id, since each finger can hold a bead.
+// By the pointer's id, since each finger can hold a bead. They're in the order they were taken.
 pub var grips = Map<Int, Grip>()
+
+// The last taken of the beads that are held. A pointer on a pinned bead doesn't hold it.
+pub live last_held =
+  @grips.values().last_where(grip => not pinboard.board.is_pinned(grip.slot))?.slot
 
 // A bead that was held with no pointer on it would never roll again.
 tested claim every slot, found in pinboard.board.slots {
@@ -196,7 +200,9 @@ pub fn let_go(pointer: Int) {
     pinboard.board.slots[slot]?.hold is not some(:held(_))
   }
 
-  if @grips.swap_remove(pointer) is some(grip) { release(grip.slot) }
+  slot = @grips.get(pointer)?.slot else return
+  @grips.retain((other, _) => other != pointer)
+  release(slot)
 }
 
 fn let_go_of(slot: Slot) {

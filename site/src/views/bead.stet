@@ -1,4 +1,5 @@
 // One bead, threaded on the ridge.
+import browser
 import icons { Icon }
 import widgets/toasts
 import ../rules/beads { Bead, Slot }
@@ -34,24 +35,46 @@ pub fn say_pinned(slot: Slot) {
   toasts.show("{name_of(slot)} is pinned. Unpin it to move it.")
 }
 
-fn press(slot: Slot, event: KeyEvent) {
+// The focus follows the hand, unless that would take another bead from Shift. Scrolling to the bead
+// would move it from under the finger.
+fn focus_on(slot: Slot) {
+  if line.grips.get(arrow_keys) is some(grip) and grip.slot != slot { return }
+  if document.get_element_by_id("bead-{slot}") is some(bead) { bead.focus(prevent_scroll: true) }
+}
+
+// Gives a key to the bead that's held, if there is one.
+pub fn press_held(event: KeyEvent) {
+  slot = line.last_held else return
+  if press(slot, event) { focus_on(slot) }
+
+  // With Ctrl, Space pins nothing, but it would still press the button that has the focus.
+  if event.key == " " { event.prevent_default() }
+}
+
+// Returns whether the key was one of a bead's.
+fn press(slot: Slot, event: KeyEvent) -> ignorable Bool {
+  // While a bead is held, no key reaches another.
+  proved require line.last_held is none or line.last_held == slot
   claim before line.toggle_pin(_) { event.key == "Enter" or event.key == " " }
   claim before line.remove(_) { event.key == "Delete" or event.key == "Backspace" }
   claim before line.hop(hopping, _) {
     hopping == slot and event.key is "ArrowLeft" | "ArrowDown" | "ArrowRight" | "ArrowUp"
   }
 
-  if event.ctrl or event.meta or event.alt { return }
+  if event.ctrl or event.meta or event.alt { return false }
   match event.key {
     "ArrowLeft" | "ArrowDown" => move(slot, -1, event)
     "ArrowRight" | "ArrowUp" => move(slot, 1, event)
     "Enter" | " " => if not event.repeat { line.toggle_pin(slot) }
-    "Delete" | "Backspace" => line.remove(slot)
-    else => return
+    "Delete" | "Backspace" => if not event.repeat { line.remove(slot) }
+    else => return false
   }
 
+  // If the key went on, the next bead that's held would get it too.
+  event.stop_propagation()
   event.prevent_default()
   mixer.wake()
+  true
 }
 
 fn move(slot: Slot, direction: Int, event: KeyEvent) {
@@ -117,6 +140,9 @@ pub view OnRidge(slot: Slot, bead: Bead) {
     if event.button != 0 { return }
     linger()
     line.grab(event.id, slot, event.client_x)
+
+    // A browser gives the focus to what a mouse presses, but not to what a finger drags.
+    if event.touch { focus_on(slot) }
   }
 
   <div
@@ -143,9 +169,9 @@ pub view OnRidge(slot: Slot, bead: Bead) {
     on.pointermove={}
     on.dblclick={if not clicks.began_on_empty_spot { line.toggle_pin(slot) }}
     on.focus={line.touch(slot)}
-    on.keydown={press(slot, event)}
+    on.keydown={if line.last_held is none { press(slot, event) }}
     on.keyup={if not event.shift { line.let_go(arrow_keys) }}
-    on.blur={line.let_go(arrow_keys)}
+    on.blur={if line.grips.get(arrow_keys)?.slot == slot { line.let_go(arrow_keys) }}
   >
     if @pressed_y is some(y) {
       <span class="footprint" style.top="{down(y - @point.y)}cqh"></span>

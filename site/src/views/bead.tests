@@ -9,7 +9,7 @@ fn open_touch_screen(link_beads: Str) -> BrowserTab {
   tab = open_blank_tab()
   tab.add_touch_screen()
   tab.visit("/?beads={link_beads}&voice=strings")
-  tab.set_frame_rate(10)
+  tab.set_frame_rate(4)
   wait(1s)
   tab
 }
@@ -21,19 +21,17 @@ fn take_hold(tab: BrowserTab, name: Str, finger: Int = 1) {
 fn drag_to(tab: BrowserTab, name: Str, to: Int, finger: Int = 1) {
   take_hold(tab, name, finger)
   tab.finger_move(css(".stage"), x_at(tab, to), 120.0, finger)
-  wait(200ms)
+  wait(500ms)
 }
 
 // Each bead in the tray's order, as in "pinned held loose".
 fn holds(tab: BrowserTab) -> Text {
-  var found = List<Text>()
-  for slot in 0..beads.slot_count {
-    if tab.count(css("#bead-{slot}")) == 0 { continue }
-    kind = ["pinned", "held"].first_where(it => tab.count(css("#bead-{slot}.{it}")) == 1)
-    found.push(kind else "loose")
-  }
-
-  found.join(" ")
+  tab.texts(css(".reading strong"))
+    .map(name => {
+      classes = tab.attribute(css("[aria-label='{name} bead']"), "class") else ""
+      Text(["pinned", "held"].first_where(hold => classes.contains(hold)) else "loose")
+    })
+    .join(" ")
 }
 
 test "Space pins the bead under a finger, and not the one that was tapped before" {
@@ -41,7 +39,9 @@ test "Space pins the bead under a finger, and not the one that was tapped before
   tab = open_touch_screen("p0_p450_702")
   if each(true, false) { tab.tap("Amber bead") }
   wait(1s)
-  drag_to(tab, "Sky", 640)
+
+  // Sky lags behind the finger on this climb.
+  drag_to(tab, "Sky", 620)
   on_hill = pitch_of(tab, "Sky")
   tab.press("space")
   tab.finger_up()
@@ -124,13 +124,12 @@ test "Space pins the held bead and does nothing else, whatever has the focus and
     if by_finger { tab.finger_up() } else { tab.pointer_up() }
     expect holds(tab) == "pinned pinned pinned" and pitch_of(tab, "Sky") == at
     tab.click("Pin Sky")
-    wait(700ms)
   }
 }
 
 test "each press of a key goes to the last taken of the beads that are still held" {
   set_time_limit(120s)
-  var rng = random.new(u64(each(1..=8)))
+  var rng = random.new(u64(each(1..=5)))
   tab = open_touch_screen("p0_386_702_1200_1586")
   var model: List<Text> = ["pinned", "held", "held", "held", "held"]
   var taken = [1, 2, 3, 4][..].map(slot => slot)

@@ -21,7 +21,7 @@ pub view Help<T: Copy + Equal + Owned>(commands: [Command<T>], on.close) {
       <li>"Press an empty spot to drop a bead, and drag one to push it uphill."</li>
       <li>
         "Double-click a bead to pin it. To pin it on a hill, hold it there, and press Space or tap "
-        "its pin button with another finger."
+        "its pin button with another finger. If you hold several, Space pins the last that you took."
       </li>
       <li>
         "Tab to a bead, and the arrows hop between valleys, Enter pins it and Delete removes it."

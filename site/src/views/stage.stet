@@ -46,6 +46,7 @@ pub view Stage() {
       on.pointermove={drag(event)}
       on.pointerup={line.let_go(event.id)}
       on.pointercancel={line.let_go(event.id)}
+      on.keydown={bead.press_held(event)}
     >
       <terrain.Hills/>
       <terrain.Valleys/>

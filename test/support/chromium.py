@@ -88,8 +88,28 @@ class Chromium:
         self.evaluate("document.activeElement.select()")
         self.call("Input.insertText", text=to)
 
-    def key(self, kind, typed, code, shift=False):
-        self.call("Input.dispatchKeyEvent", type=kind, key=typed, code=code, modifiers=8 * shift)
+    def resize(self, width, height):
+        """Gives the tab a touch screen of this size."""
+        size = {"width": width, "height": height, "deviceScaleFactor": 1}
+        self.call("Emulation.setDeviceMetricsOverride", mobile=True, **size)
+        self.call("Emulation.setTouchEmulationEnabled", enabled=True, maxTouchPoints=5)
+
+    def box_of(self, selector):
+        return self.evaluate(f"document.querySelector({json.dumps(selector)}).getBoundingClientRect().toJSON()")
+
+    def middle_of(self, selector):
+        box = self.box_of(selector)
+        return {"x": box["x"] + box["width"] / 2, "y": box["y"] + box["height"] / 2}
+
+    def mouse(self, kind, point):
+        self.call("Input.dispatchMouseEvent", type=kind, button="left", clickCount=1, **point)
+
+    def touch(self, kind, *points):
+        self.call("Input.dispatchTouchEvent", type=kind, touchPoints=points)
+
+    def key(self, kind, typed, code, shift=False, repeat=False):
+        held = {"modifiers": 8 * shift, "autoRepeat": repeat}
+        self.call("Input.dispatchKeyEvent", type=kind, key=typed, code=code, **held)
 
     def press(self, typed, code=None, shift=False):
         for kind in ("keyDown", "keyUp"):

@@ -27,7 +27,9 @@ It's written in Stet, whose pages are experimental. It has only been tried in Ch
 - **Reshape the voice.** Choose a preset, turn overtones down or off, stretch them all, or bend one.
   **Yours** brings back the reshaped voice that this tab had last, whether it was made by hand or came
   from a link. It's disabled until there has been one.
-- **Capture the valleys,** and play them on the top row of letters, from Q to ].
+- **Capture the valleys,** and play them on the top row of letters, from Q to ]. Each press is a new
+  note, down to 100 ms apart. If that note is still sounding, it's damped first, which takes about 25 ms.
+  A held key is one note, and so is Enter held on its button. The lightest tap lasts 160 ms.
 - **Keep** puts the chosen scale on a shelf, where one press chooses it again. **Copy scale link** sends
   it, and **Export** downloads it as a Scala tuning for a synthesizer.
 - **Copy link** shares the beads and the voice. **Help** lists the keys for playing without a mouse.

@@ -13,12 +13,25 @@ const glide_seconds = 0.02
 const strike_boost = 1.2
 const strike_seconds = 0.25
 
+// If it's still sounding, it's first damped to this share of its level, so that the two are heard
+// apart.
+const damped_share = 0.1
+const damping_seconds = 0.008
+
 const inaudible = 0.00001
 
 pub type Source = bead(Int) | key(Int)
 
 // Something that should be sounding. Its loudness is its root mean square, whatever its voice.
-pub data Tone { source: Source, pitch: Pitch, partials: List<Partial>, loudness: F64 }
+pub data Tone {
+  source: Source,
+  pitch: Pitch,
+  partials: List<Partial>,
+  loudness: F64,
+
+  // A key is struck again whenever this changes.
+  presses: Int = 0,
+}
 
 // One sine wave, as a point that goes round the unit circle.
 type Wave {
@@ -31,6 +44,8 @@ type Wave {
   level: F64 = 0.0,
   wanted_level: F64 = 0.0,
   strike: F64 = 0.0,
+  presses: Int = 0,
+  is_damped: Bool = false,
 }
 
 pub type Synth { sample_rate: F64, waves: List<Wave> = [] }
@@ -55,7 +70,7 @@ pub fn Synth.play(edit self, tones: [Tone]) {
         new_wave(tone.source, index, hertz)
       }
 
-      wave.aim(hertz, gain * F64(partial.level))
+      wave.aim(hertz, gain * F64(partial.level), tone.presses)
       @waves.push(wave)
     }
   }
@@ -69,12 +84,13 @@ fn new_wave(source: Source, partial: Int, hertz: F64) -> Wave {
   Wave { source, partial, x: phase.cos(), y: phase.sin(), hertz, wanted_hertz: hertz }
 }
 
-fn Wave.aim(edit self, hertz: F64, level: F64) {
-  if @source is :key(_) and @wanted_level == 0.0 {
-    @strike = strike_boost
+fn Wave.aim(edit self, hertz: F64, level: F64, presses: Int) {
+  if @source is :key(_) and (@wanted_level == 0.0 or presses != @presses) {
+    @is_damped = true
     @hertz = hertz
   }
 
+  @presses = presses
   @wanted_hertz = hertz
   @wanted_level = level
 }
@@ -107,6 +123,15 @@ fn Wave.add_to(edit self, edit block: [F32], sample_rate: F64) {
 
 fn Wave.advance(edit self, seconds: F64) {
   @hertz = approach(@hertz, @wanted_hertz, seconds / glide_seconds)
+  if @is_damped {
+    if @level > @wanted_level * damped_share {
+      @level = approach(@level, 0.0, seconds / damping_seconds)
+      return
+    }
+
+    (@is_damped, @strike) = (false, strike_boost)
+  }
+
   @strike = approach(@strike, 0.0, seconds / strike_seconds)
   goal = @wanted_level * (1.0 + @strike)
   @level =

@@ -91,3 +91,25 @@ test "even eighteen loud tones in unison don't clip" {
   tones = List.filled_by(18, n => Tone { ..hum(n, 0, Voice.of(:bell)), loudness: 0.2 })
   expect 0.9 < peak(steady(tones, 0.05)) < 1.0
 }
+
+test "a key that's struck again dips and comes back without a click, whenever that is" {
+  (gap, is_let_go) = (each(0.1, 0.15, 0.3, 2.0), each(false, true))
+  sine = Voice { ..Voice.of(:flute), overtones: [voice.Overtone { level: 0 }; 8] }
+  note = Tone { ..hum(0, 900, sine), source: :key(0) }
+  var synth = Synth(rate)
+  synth.play([note])
+  var samples = render(edit synth, gap / 2.0)
+  first = peak(samples)
+  if is_let_go { synth.play([]) }
+  samples.append(render(edit synth, gap / 2.0))
+  synth.play([Tone { ..note, presses: 1 }])
+
+  // A note that has died away is struck at once, so the dip may come just before the press.
+  before_press = samples.size - 240
+  samples.append(render(edit synth, 0.08))
+  expect samples[before_press..].chunks(240).any(chunk => peak(chunk) < first / 4.0)
+  expect peak(samples[samples.size - 1200..]).is_near(first, 0.01)
+
+  // No sine of this pitch, at 2.2 times its level, can be steeper than 0.156 * tau * 440 / 48,000.
+  expect peak(List.filled_by(samples.size - 1, at => samples[at + 1] - samples[at])) < 0.009
+}

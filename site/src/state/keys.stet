@@ -13,8 +13,8 @@ const run_pace = 240ms
 data Saved { scale: Scale? = none }
 Saved is Json
 
-// What's holding a key down, which is that key on the computer's keyboard, or a pointer.
-pub type Finger = typing(key: Int) | pointer(id: Int)
+// What's holding a key down: that key on the computer's keyboard, Enter on its button, or a pointer.
+pub type Finger = typing(key: Int) | enter | pointer(id: Int)
 
 // Of the browser's areas, only this one outlasts a crash.
 live saved = storage.slot("scale", Saved {}, area: :unsent)
@@ -33,7 +33,10 @@ live note_count = choice.scale?.pitches.size else 0
 var held = Map<Finger, Int>()
 pub live is_pointed_at = @held.any((finger, _) => finger is :pointer(_))
 
-// Only a key's button hears a pointer let go of it, so a key that had none would stay down.
+// How often each key has been pressed. A key may be down from before one press until after the next.
+pub var presses = List.filled(scale.key_count, 0)
+
+// Only a key's button hears Enter or a pointer let go, so a key that had none would stay down.
 tested claim every finger, key in @held { finger is :typing(_) or key < @note_count }
 
 // If there's no valley, this keeps the old scale and returns false.
@@ -71,6 +74,7 @@ pub fn release_all() { @held = Map() }
 pub action ring(key: Int) {
   restart if running for key
 
+  @presses[key] += 1
   await sleep(shortest_note)
 }
 

@@ -56,10 +56,10 @@ fn bead_tones() -> List<Tone> {
 fn key_tones() -> List<Tone> {
   chosen = choice.scale else return []
   down = List.filled_by(scale.key_count, key => key).filter(key => keys.is_down(key))
-  tones_of(chosen, if @keys_follow_voice { timbre.voice } else { chosen.voice }, down)
+  tones_of(chosen, if @keys_follow_voice { timbre.voice } else { chosen.voice }, down, keys.presses)
 }
 
-fn tones_of(captured: Scale, voice: Voice, down: [Int]) -> List<Tone> {
+fn tones_of(captured: Scale, voice: Voice, down: [Int], presses: [Int]) -> List<Tone> {
   // Each key that's down plays its own note of the scale, and nothing else is played.
   claim every key, at in captured.pitches {
     if down.has(key) {
@@ -79,6 +79,7 @@ fn tones_of(captured: Scale, voice: Voice, down: [Int]) -> List<Tone> {
       pitch: at,
       partials: voice.partials(),
       loudness: key_loudness,
+      presses: presses[key],
     })
   }
 

@@ -70,7 +70,16 @@ fn play_through() {
   keys.run_up()
 }
 
-// Enter or Space on a key's button clicks it with no pointer, so there's nothing to hold it down.
+// Left to itself, a held Enter would click its button at each repeat.
+fn hold_by_enter(key: Int, event: KeyEvent) {
+  if event.key != "Enter" or event.ctrl or event.meta or event.alt { return }
+  event.prevent_default()
+  if event.repeat { return }
+  mixer.wake()
+  keys.press(:enter, key)
+}
+
+// Space on a key's button clicks it with no pointer, so there's nothing to hold it down.
 fn tap(key: Int) {
   mixer.wake()
   keys.ring(key)
@@ -120,6 +129,9 @@ view Key(index: Int, at: Pitch, root: Pitch) {
     on.pointerdown={if event.button == 0 { keys.press(:pointer(event.id), index) }}
     on.pointerup={keys.release(:pointer(event.id))}
     on.pointerleave={keys.release(:pointer(event.id))}
+    on.keydown={hold_by_enter(index, event)}
+    on.keyup={if event.key == "Enter" { keys.release(:enter) }}
+    on.blur={keys.release(:enter)}
     on.click={if event.click_count == 0 { tap(index) }}
   >
     <span class="letter">{@letter}</span>

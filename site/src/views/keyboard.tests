@@ -201,7 +201,7 @@ test "a key that a capture takes from under the mouse doesn't come back stuck do
   expect pitches_heard() == []
 }
 
-type Player = mouse | finger | letter
+type Player = mouse | finger | letter | enter
 type Interruption = shorter_scale | other_tab | help
 
 test "no key is down once it's let go, whatever held it and whatever happened meanwhile" {
@@ -221,6 +221,10 @@ test "no key is down once it's let go, whatever held it and whatever happened me
       }
       :finger => tab.finger_down("Key P, C5", 20.0, 20.0)
       :letter => tab.key_down("p")
+      :enter => {
+        tab.focus("Key P, C5")
+        tab.key_down("enter")
+      }
     }
 
     expect pitches_heard().has(1200)
@@ -235,6 +239,7 @@ test "no key is down once it's let go, whatever held it and whatever happened me
       :mouse => tab.pointer_up()
       :finger => tab.finger_up()
       :letter => tab.key_up("p")
+      :enter => tab.key_up("enter")
     }
 
     if interruption == :help { tab.click("Close") }

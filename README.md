@@ -215,6 +215,8 @@ under "Where those stop".
 - **A valley may be at an end of the line.** What's a valley, and how deep it is, is judged as though
   the ground went on for 100 cents past each end. Only pitches on the line count, so a slope that runs
   off it is no valley. Labels and hops follow this, and a label is always wholly on the stage.
+- **On a screen that's under 500 pixels high,** the page leaves a strip to the right of the stage, where a swipe
+  scrolls. On a taller one, there's always room for that above or below the stage.
 - **Labels can always be read.** A key's beam stops above them, and on a phone close ones move apart.
 - **A scale keeps the voice that it was captured in,** unless you ask the keys to use the current one.
   Latest capture is shared by the browser's tabs.

@@ -102,3 +102,14 @@ html, body, .page {
     align-content: start;
   }
 }
+
+/* The stage takes every swipe, and can fill a short screen, so a strip beside it is left for scrolling.
+   That needs 44px, beyond the 10 that a bead may hang over and the 16 that a broad finger reaches. */
+@media (height < 500px) and (width >= 380px) {
+  .page { padding-right: 70px }
+}
+
+/* Here the other panels can't spare that, and they have room for a swipe between their controls. */
+@media (height < 500px) and (width < 380px) {
+  .frame { margin-right: 60px }
+}

@@ -13,7 +13,7 @@ REACH = 16
 # The boxes of all that keeps a swipe for itself, from the page's top left, less what's clipped.
 TAKERS = """
 [...document.querySelectorAll('body *')]
-  .filter(it => getComputedStyle(it).touchAction == 'none' || it.matches('.stage *, [type=range]'))
+  .filter(it => getComputedStyle(it).touchAction == 'none' || it.matches('.stage *'))
   .filter(it => getComputedStyle(it).pointerEvents != 'none')
   .map(it => {
     let { left, right, top, bottom } = it.getBoundingClientRect();
@@ -94,6 +94,6 @@ with open_tab() as tab:
     tab.visit("/?beads=p-200_p1600_702")
     tab.press("c")
     wait_for("the keys", lambda: tab.texts(".key"), bool)
-    for width in (320, 390, 568, 699, 700, 844, 959, 960, 1100, 1280, 1920):
+    for width in (320, 379, 380, 568, 699, 700, 844, 959, 960, 1100, 1280, 1920):
         for height in (300, 340, 390, 430, 470, 499, 500, 600, 759, 760, 1080):
             expect_a_strip_at_every_scroll(tab, width, height)

@@ -45,7 +45,8 @@ line, path { vector-effect: non-scaling-stroke }
 }
 
 /* There's no room for labels side by side on a phone, so they're turned to hang, and close ones are
-   nudged apart. A pixel is six cents on the narrowest stage, and a wider one only parts them more. */
+   nudged apart. A pixel is six cents on a stage of 300px, and a wider one only parts them more. On a
+   narrower one, the labels and their nudges shrink with it. */
 @media (width < 700px), (height < 500px) {
   .valley, .valley:nth-child(even) { bottom: 54px }
 
@@ -63,9 +64,9 @@ line, path { vector-effect: non-scaling-stroke }
 
   .valley span {
     left: -0.5px;
-    translate: calc(var(--nudge) * 1px / 6 - 50%) 8px;
+    translate: calc(var(--nudge) * min(1px / 6, 1cqw / 18) - 50%) 8px;
     padding-top: 2px;
-    font-size: 0.68rem;
+    font-size: min(0.68rem, 3.8cqw);
     line-height: 1;
     writing-mode: vertical-rl;
   }

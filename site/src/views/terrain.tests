@@ -86,7 +86,8 @@ test "on a phone, upright or on its side, the labels are on the stage and no two
   set_time_limit(120s)
   beads = each("p0_p50", "p-200_p-170_p-140", "p1510_p1540_p1570_p1600", "p0_p30_p60_p90_p120_p150")
   tab = open_tab("/?beads={beads}&voice=strings")
-  for (width, height) in [(390, 800), (320, 600), (844, 390)] {
+  sizes = [(390, 800), (320, 600), (844, 390), (844, 340), (667, 331), (800, 304), (320, 300)]
+  for (width, height) in sizes {
     tab.resize(width, height)
     stage = tab.bounding_box(css(".stage"))
     boxes = tab.bounding_boxes(css(".valley span"))

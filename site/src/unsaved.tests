@@ -1,0 +1,30 @@
+// Captures while the browser's storage comes and goes.
+import test_tabs { BrowserTab, css, open_tab, wait }
+import ./helpers { Ear, capture, notes_played }
+import ./sound/speaker { Speaker }
+
+with test_tabs, Speaker = Ear {}
+
+fn notices(tab: BrowserTab) -> Int { tab.count(css(".toast", showing: "saved on this device")) }
+
+fn dismiss_all(tab: BrowserTab) {
+  while tab.count(css(".toast")) > 0 { tab.click(css(".toast:last-child [aria-label=Dismiss]")) }
+}
+
+test "a capture that isn't saved says so once, after any notice was dismissed, and can be played" {
+  set_time_limit(120s)
+  tab = open_tab("/?beads=p0&voice=strings")
+  tab.set_frame_rate(4)
+  tab.set_storage_full(true)
+  tab.click("Capture the valleys")
+  dismiss_all(tab)
+  capture(tab, "Bell")
+  wait(4s)
+  expect notices(tab) == 1
+  expect notes_played(tab) == [0, 316, 434, 498, 558, 702, 884, 932, 1200, 1318, 1516, 1586]
+  tab.click("Capture the valleys")
+  expect notices(tab) == 1
+  dismiss_all(tab)
+  capture(tab, "Gong")
+  expect notices(tab) == 1
+}

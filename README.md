@@ -227,8 +227,8 @@ under "Where those stop".
   address ends in `#changed`, which is how a reload is told from opening the same link again.
 - **A capture outlasts a crash** once it's two seconds old, and is back a moment after the page opens.
   A scale that an earlier version saved is used until the next capture.
-- **A scale that can't be saved** can still be played until the next reload, and the page says that
-  it wasn't saved. A change to the shelf that couldn't be saved is tried again with the next one.
+- **A scale that can't be saved** can still be played until the next reload. Each such capture says so,
+  in a notice that stays until it's dismissed or there's another capture. A change to the shelf that couldn't be saved is tried again with the next one.
 - **The keys go by their place** on the keyboard, and are labeled as on a US one. A note key always
   plays its note. Outside that row, each of the four shortcuts works by its letter, and also by its
   place on a US keyboard. If those mean different shortcuts, the letter wins.

@@ -1,6 +1,7 @@
 // The latest capture, and which of the chosen scale's keys are down.
 import json { Json }
 import storage
+import widgets/toasts
 import ../rules/scale { Scale }
 import ./choice
 import ./line
@@ -16,8 +17,9 @@ Saved is Json
 // What's holding a key down: that key on the computer's keyboard, Enter on its button, or a pointer.
 pub type Finger = typing(key: Int) | enter | pointer(id: Int)
 
-// Of the browser's areas, only this one outlasts a crash.
-live saved = storage.slot("scale", Saved {}, area: :unsent)
+// Of the browser's areas, only this one outlasts a crash. The usual notice can be dismissed, and
+// then says nothing of the next capture that isn't saved.
+live saved = storage.slot("scale", Saved {}, area: :unsent, shows_notice: false)
 
 // Earlier versions of the page saved the scale here. It counts only until the next capture.
 live saved_before = storage.slot("scale", Saved {})
@@ -56,6 +58,16 @@ fn keep(new: Scale) {
   proved require Scale.capture(line.landscape, timbre.voice) == new
 
   @saved.set(Saved { scale: new })
+  say_if_unsaved()
+}
+
+// A toast with a button goes when its action is stopped, so each capture takes the last one's away.
+action say_if_unsaved() {
+  restart if running
+
+  if not @saved.has_failed { return }
+  notice = "This capture couldn't be saved on this device, so a reload will lose it."
+  _ = await toasts.show_with_button(notice, "OK", kind: :error, duration: 0s)
 }
 
 pub fn is_down(key: Int) -> Bool {

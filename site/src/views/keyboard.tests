@@ -155,7 +155,10 @@ test "a capture can still be played if there's no room to save it" {
   tab.click("Capture the valleys")
   wait(4s)
   expect intervals(tab) == just_intonation
-  expect tab.is_visible("Your changes couldn't be saved on this device.")
+  expect tab.has_text(
+    css(".toast[data-kind=error]"),
+    "This capture couldn't be saved on this device",
+  )
 }
 
 test "two tabs share the latest capture, and nothing else that either does changes it" {

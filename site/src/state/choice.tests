@@ -142,3 +142,19 @@ test "a link's scale can be played even if the tab's work can't be saved" {
   expect scales_listed(tab) == "Gong from a link*, Latest capture" and has_bell_beads(tab)
   expect tab.count(css(".toast", showing: "will lose them and your choice of scale")) == 1
 }
+
+test "a link's scale is still chosen when Back or Forward loads a link to beads anew" {
+  set_time_limit(120s)
+  tab = open_with_bell()
+  tab.visit("/?beads=p100&voice=reed")
+  tab.visit(gong)
+  for _ in 0..2 {
+    tab.back()
+    expect scales_listed(tab) == "Gong from a link*, Latest capture"
+  }
+
+  tab.forward()
+  expect scales_listed(tab) == "Gong from a link*, Latest capture" and key_notes(tab) == gong_notes
+  tab.reload()
+  expect scales_listed(tab) == "Gong from a link*, Latest capture"
+}

@@ -18,8 +18,8 @@ import time
 class Chromium:
     """Drives one tab by the DevTools protocol, which Chromium speaks on descriptors 3 and 4."""
 
-    def __init__(self, program, profile, site):
-        flags = ["--headless", "--remote-debugging-pipe", f"--user-data-dir={profile}"]
+    def __init__(self, program, profile, site, more_flags):
+        flags = ["--headless", "--remote-debugging-pipe", f"--user-data-dir={profile}", *more_flags]
         flags += ["--disable-background-networking", "--disable-audio-output"]
         if os.geteuid() == 0:
             flags.append("--no-sandbox")  # Chromium won't start as root without this.
@@ -131,7 +131,7 @@ class Files(http.server.SimpleHTTPRequestHandler):
 
 
 @contextlib.contextmanager
-def open_tab():
+def open_tab(*flags):
     """Serves the built site to a blank tab in a new browser."""
     program = os.environ.get("CHROME_PATH") or shutil.which("chromium")
     if not program:
@@ -143,7 +143,7 @@ def open_tab():
     server = http.server.ThreadingHTTPServer(("127.0.0.1", 0), files)
     threading.Thread(target=server.serve_forever, daemon=True).start()
     with tempfile.TemporaryDirectory(ignore_cleanup_errors=True) as profile:
-        tab = Chromium(program, profile, f"http://127.0.0.1:{server.server_port}")
+        tab = Chromium(program, profile, f"http://127.0.0.1:{server.server_port}", flags)
         try:
             yield tab
         finally:

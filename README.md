@@ -60,8 +60,8 @@ It's written in Stet, whose pages are experimental. It has only been tried in Ch
 - **Tabs share the shelf.** A change that's two seconds old outlasts a crash, and the page says if one
   can't be saved. If two tabs take one name at the same moment, the later scale on the shelf is shown with
   a number. A scale that one tab renames just as another removes it may stay.
-- **The choice is the tab's own,** and lasts through reloads and links to beads. The keys, their marks and
-  Play it through follow it, and a held key moves to its new note or falls silent. A tab is on Latest
+- **The choice is the tab's own,** and lasts through reloads, links to beads, Back and Forward. The keys,
+  their marks and Play it through follow it, and a held key moves to its new note or falls silent. A tab is on Latest
   capture when it's new, after it captures, and when the scale that it was playing goes.
 - **A name** is one line of 1 to 40 characters, once outer spaces are trimmed, and differs from the shelf's
   others, ignoring case. A letter with its accents, or an emoji, is one character. A tab or any other
@@ -70,6 +70,7 @@ It's written in Stet, whose pages are experimental. It has only been tried in Ch
   name. Opening the link lists the scale first, in that tab alone, and chooses it. The address then goes
   back to where the tab left its beads, which is how a reload is told from opening the link again.
 - **A link's scale stays** until the tab opens another link of any kind: to a scale, to beads, or damaged.
+  Going Back or Forward doesn't count as opening one.
 - **A damaged link offers no scale,** and the page says so. That covers a link that's cut short, a bad name,
   and notes that break a scale's limits on count, range, order or spacing. **Whether a link's notes were
   really valleys can't be known,** since anyone can edit a link, and it doesn't carry the beads.

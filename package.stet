@@ -8,6 +8,6 @@ limits site
   only site/src/state/library may use storage.records, Storage.set_file
 
   // A function that's added to the library could lose a scale, so only these are open to others.
-  only site/src/state/library may use site/src/state/library.stet except site/src/state/library.keep, site/src/state/library.rename, site/src/state/library.remove, site/src/state/library.find, site/src/state/library.entries, site/src/state/library.is_read, site/src/state/library.is_loading, site/src/state/library.has_failed
+  only site/src/state/library may use site/src/state/library.stet except site/src/state/library.keep, site/src/state/library.rename, site/src/state/library.remove, site/src/state/library.find, site/src/state/library.has_gone, site/src/state/library.entries, site/src/state/library.is_read, site/src/state/library.is_loading, site/src/state/library.has_failed
 
 ui site/

@@ -30,6 +30,5 @@ with open_tab() as tab:
         go(tab, offset)
         expect_chosen(tab, "Gong", GONG)
     remove(tab, "Gong")
-    time.sleep(2)
     go(tab, -1)
     expect_chosen(tab, "Latest capture", GONG)

@@ -9,6 +9,7 @@ import ./rules/board { Board }
 import ./rules/voices { Voices }
 import ./sound/speaker { Speaker, WebAudio }
 import ./state/arrival
+import ./state/choice
 import ./state/keys
 import ./state/library
 import ./state/line
@@ -23,6 +24,7 @@ import ./views/sound_button { SoundButton }
 import ./views/stage { Stage }
 import ./views/tray
 import ./views/voice_panel { VoicePanel }
+import ./views/scales
 
 with Speaker = WebAudio {}
 
@@ -35,6 +37,13 @@ claim never uses keys.keep except [keys.capture]
 
 // A scale leaves the shelf only once the player has said yes.
 claim before library.remove(_) { dialog.confirm returned true }
+
+// A tab gives up its chosen scale only if it has removed that one, or has found it gone from disk.
+claim before choice.leave(id) {
+  library.remove(id) called or library.has_gone(id) returned true
+}
+
+claim never uses choice.choose except [choice.leave, keys.capture, scales.ChooseButton]
 
 // Only the player captures, with the button or with the shortcut.
 claim never uses keys.capture except [keyboard.CaptureButton, capture_by_shortcut]

@@ -23,9 +23,16 @@ def go(tab, offset):
     return arrive(tab, lambda: tab.evaluate(f"history.go({offset})"))
 
 
+def wait_until_saved(tab):
+    """Until then, the page would have the browser ask before it's left."""
+    may_leave = "dispatchEvent(new Event('beforeunload', { cancelable: true }))"
+    wait_for("the shelf to be saved", lambda: tab.evaluate(may_leave), bool)
+
+
 def keep(tab, name):
     tab.click("Keep")
     wait_for(f"{name} on the shelf", lambda: tab.texts(".kept"), lambda names: name in names)
+    wait_until_saved(tab)
 
 
 def remove(tab, name):
@@ -33,6 +40,7 @@ def remove(tab, name):
     wait_for("the question", lambda: tab.texts("dialog.confirm"), bool)
     tab.click("Remove")
     wait_for(f"{name} to go", lambda: tab.texts(".kept"), lambda names: name not in names)
+    wait_until_saved(tab)
 
 
 def expect_chosen(tab, name, keys):

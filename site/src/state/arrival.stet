@@ -1,5 +1,6 @@
 // What the page opens with. At the address where this tab left its work, or at a scale's link,
 // that's the work. Anywhere else it's what the link says, or the opening scene.
+import browser
 import json { Json }
 import router
 import ../rules/beads { Bead, Slots }
@@ -51,7 +52,14 @@ pub fn last_address() -> Text? { saved_work()?.address }
 pub fn first_choice() -> Choice {
   last = last_choice() else Choice {}
   if @is_scale_link { return last.after_link(scale_link.read(@query)) }
-  if @is_scene_link and work_left_here() is none { last.after_link(none) } else { last }
+  if last.linked is none or not @is_scene_link or work_left_here() is not none { return last }
+  if came_by_history() { last } else { last.after_link(none) }
+}
+
+// Back and Forward may load a page anew, but that isn't opening its link.
+fn came_by_history() -> Bool {
+  entry = window.performance.get_entries_by_type("navigation").first() else return false
+  entry.as<PerformanceNavigationTiming>()?.type == :back_forward
 }
 
 fn linked_board() -> Board? { scene.read_beads(try router.query("beads")) }

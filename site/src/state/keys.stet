@@ -14,7 +14,8 @@ const run_pace = 240ms
 data Saved { scale: Scale? = none }
 Saved is Json
 
-// What's holding a key down: that key on the computer's keyboard, Enter on its button, or a pointer.
+// What's holding a key down: that key on the computer's keyboard, Enter on its button, or a
+// pointer.
 pub type Finger = typing(key: Int) | enter | pointer(id: Int)
 
 // Of the browser's areas, only this one outlasts a crash. The usual notice can be dismissed, and
@@ -35,7 +36,8 @@ live note_count = choice.scale?.pitches.size else 0
 var held = Map<Finger, Int>()
 pub live is_pointed_at = @held.any((finger, _) => finger is :pointer(_))
 
-// How often each key has been pressed. A key may be down from before one press until after the next.
+// How often each key has been pressed. A key may be down from before one press until after the
+// next.
 pub var presses = List.filled(scale.key_count, 0)
 
 // Only a key's button hears Enter or a pointer let go, so a key that had none would stay down.

@@ -11,10 +11,15 @@ pub live entries = shelf.listed(@saved.all)
 pub live is_loading = @saved.is_loading
 pub live has_failed = @saved.has_failed
 
-// Until this holds, a scale that isn't listed may still be on the shelf.
+// Whether the shelf has been read since the page opened.
 pub live is_read = not @saved.is_loading and not @saved.is_unavailable
 
 pub fn find(id: Str) -> Entry? { @entries.first_where(entry => entry.id == id) }
+
+// A page that Back has just woken still lists the shelf as it was, so this asks the disk.
+pub fn has_gone(id: Str) -> Bool {
+  await Storage.get_file("shelf/{id}") is :missing or @saved.unreadable.has(id)
+}
 
 pub type Keeping = added(Name) | already_there(Name) | unread
 

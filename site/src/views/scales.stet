@@ -37,6 +37,7 @@ action ask_to_remove(entry: Entry) {
   detail = "It will leave the shelf in every tab, and this can't be undone."
   if await dialog.confirm("Remove “{entry.name}”?", detail, "Remove", is_destructive: true) {
     library.remove(entry.id)
+    choice.leave(entry.id)
   }
 }
 

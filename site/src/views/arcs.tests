@@ -1,4 +1,4 @@
-import test_tabs { css, open_tab, wait }
+import test_tabs { BrowserTab, css, open_tab, wait }
 import ../helpers { Ear, drop_at, open_at_rest }
 import ../sound/speaker { Speaker }
 
@@ -20,4 +20,45 @@ test "each two beads have an arc, and those of the last one touched have labels"
   expect tab.texts(css(".interval")) == ["5:4", "6:5"]
   tab.focus("Amber bead")
   expect tab.texts(css(".interval")) == ["3:2", "6:5"]
+}
+
+fn open_sized(link: Str, width: Int, height: Int) -> BrowserTab {
+  tab = open_tab("/?beads={link}")
+  tab.resize(width, height)
+  tab.set_frame_rate(10)
+  wait(3s)
+  tab
+}
+
+fn expect_clear_labels(tab: BrowserTab) {
+  var others = tab.bounding_boxes(css(".caption h2, .hint, .caption dl"))
+  for label in tab.bounding_boxes(css(".interval")) {
+    expect not others.any(other => other.overlaps(label))
+    others.push(label)
+  }
+}
+
+test "on a phone, a tuned chord's labels are clear of each other" {
+  set_time_limit(120s)
+  tab = open_sized("p0_316_498_702_884_1200&voice=strings", 390, 800)
+  tab.click("Piano tuning")
+  wait(1s)
+  expect tab.texts(css(".interval")) == ["2:1", "900¢", "700¢", "500¢", "300¢"]
+  expect_clear_labels(tab)
+}
+
+test "the hint runs through no label" {
+  set_time_limit(120s)
+  (width, height) = each((1280, 720), (1024, 600))
+  tab = open_sized("p0_386_702_1200_1586_200", width, height)
+  expect tab.texts(css(".interval")) == ["9:8", "182¢", "4:3", "996¢", "1382¢"]
+  expect_clear_labels(tab)
+}
+
+test "a major chord shows both of its labels" {
+  set_time_limit(120s)
+  (width, height) = each((390, 800), (1280, 720), (1024, 600))
+  tab = open_sized("p0_386_702&voice=strings", width, height)
+  expect tab.texts(css(".interval")) == ["3:2", "6:5"]
+  expect_clear_labels(tab)
 }

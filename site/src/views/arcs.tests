@@ -1,4 +1,5 @@
-import test_tabs { BrowserTab, css, open_tab, wait }
+import random
+import test_tabs { BrowserTab, becomes_true, css, open_tab, wait }
 import ../helpers { Ear, drop_at, open_at_rest }
 import ../sound/speaker { Speaker }
 
@@ -61,4 +62,38 @@ test "a major chord shows both of its labels" {
   tab = open_sized("p0_386_702&voice=strings", width, height)
   expect tab.texts(css(".interval")) == ["3:2", "6:5"]
   expect_clear_labels(tab)
+}
+
+const screens = [(320, 300), (320, 600), (390, 800), (800, 304), (1024, 600), (1280, 720)]
+
+// The steps change the hint, which changes its size, and then whose arcs have labels.
+test "in any still scene, each of the listener's arcs has a label on the stage that's clear" {
+  set_time_limit(120s)
+  seed = each(1..=6)
+  var rng = random.new(u64(seed))
+  spread = [60, 400, 1800][seed % 3]
+  lowest = -200 + rng.below(1801 - spread)
+  pins = List.filled_by(4, _ => "p{lowest + rng.below(spread + 1)}").join("_")
+  voice = ["strings", "reed", "bell", "gong", "flute"][rng.below(5)]
+  tab = open_sized("{pins}_{-200 + rng.below(1801)}&voice={voice}", 1280, 800)
+  for step in 0..2 {
+    for (width, height) in screens {
+      tab.resize(width, height)
+      wait(100ms)
+      expect tab.count(css(".interval")) == tab.count(css(".bond:not(.faint)")) > 0
+      expect_clear_labels(tab)
+      stage = tab.bounding_box(css(".stage"))
+      for label in tab.bounding_boxes(css(".interval")) {
+        expect stage.x <= label.x and label.x + label.width <= stage.x + stage.width
+        expect stage.y <= label.y and label.y + label.height <= stage.y + stage.height
+      }
+    }
+
+    if step == 0 {
+      tab.press_in("Lime bead", "left")
+      tab.press("n")
+      expect becomes_true(20s, () => tab.count(css(".total.rolling")) == 0)
+      wait(1s)
+    }
+  }
 }

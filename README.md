@@ -219,6 +219,9 @@ under "Where those stop".
 - **On a screen that's under 500 pixels high,** the page leaves a strip to the right of the stage, where a swipe
   scrolls. On a taller one, there's always room for that above or below the stage.
 - **Labels can always be read.** A key's beam stops above them, and on a phone close ones move apart.
+- **An arc's label** sits at its top, or else slides down it until it's clear of the other labels, the heading,
+  the hint, the meter and the beads. If none of the arc is clear, it takes the nearest spot that is. It's left
+  out only if the stage, above the valleys' labels, has no free spot left that would hold "0000¢".
 - **A scale keeps the voice that it was captured in,** unless you ask the keys to use the current one.
   Latest capture is shared by the browser's tabs.
 - **A reload brings back that tab's beads, pins and voice,** and Yours. They're saved at every change,

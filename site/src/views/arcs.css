@@ -6,7 +6,7 @@ svg {
   pointer-events: none;
 }
 
-.bond, .interval { --tone: var(--rough) }
+.bond, .interval, .widest { --tone: var(--rough) }
 .locked { --tone: var(--smooth) }
 
 .bond {
@@ -20,7 +20,7 @@ svg {
 
 .bond.faint { opacity: 0.22 }
 
-.interval {
+.interval, .widest {
   position: absolute;
   padding: 1px 9px;
   translate: -50% -50%;
@@ -30,5 +30,10 @@ svg {
   color: var(--tone);
   font-size: 0.85rem;
   font-variant-numeric: tabular-nums;
+  white-space: nowrap;
   pointer-events: none;
 }
+
+/* This is only there to be measured. */
+.widest { visibility: hidden }
+.widest::before { content: "0000¢" }

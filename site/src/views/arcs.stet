@@ -3,14 +3,24 @@
 import math { pi }
 import ../rules/bonds { Bond }
 import ../rules/pitch
+import ../rules/spots { Area }
 import ../state/ground
 import ../state/line
 import ../state/pinboard
 import ../state/timbre
-import ./geometry { Point, across, down, on_ground }
+import ./bead
+import ./geometry { Point, on_ground }
+import ./sky
+
+// In pixels, as bead.css and terrain.css draw them.
+const glass_size = 32
+const pile_step = 26
+const valleys_band = 54
 
 pub view Arcs() {
   live all = bonds.among(pinboard.board, timbre.curve).filter(bond => bond.interval() > 0)
+  live labeled = @all.filter(is_in_focus)
+  live places = place_labels(@labeled)
 
   <svg
     viewBox="0 0 {geometry.width} {geometry.height}"
@@ -26,17 +36,50 @@ pub view Arcs() {
       />
     }
   </svg>
-  for bond in @all.filter(is_in_focus) key bond.slots {
-    top = along(bond, 0.5)
+  for index, bond in @labeled key bond.slots {
+    spot = @places[index] else continue
     <span
       class="interval"
       class.locked={bond.is_locked}
-      style.left="{across(top.x)}%"
-      style.top="{down(top.y)}%"
+      style.left="{spot.left + spot.width / 2}px"
+      style.top="{spot.top + spot.height / 2}px"
     >
       {pitch.interval_name(bond.interval())}
     </span>
   }
+  <span class="widest" aria-hidden="true" on.mount={sky.keep_measuring()}></span>
+}
+
+fn place_labels(labeled: [Bond]) -> List<Area?> {
+  within = Area { left: 0, top: 0, width: sky.room.width, height: sky.room.height - valleys_band }
+  spots.share_out(labeled.map(spots_along), within, sky.room.caption + bead_areas())
+}
+
+// A label would like the top of its arc, and then each spot farther down either side.
+fn spots_along(bond: Bond) -> List<Area> {
+  List.filled_by(49, index => {
+    step = if index % 2 == 0 { index / 2 } else { -(index + 1) / 2 }
+    (x, y) = in_pixels(along(bond, 0.5 + F64(step) / 50.0))
+    Area.around(x, y, sky.room.widest_label.width, sky.room.widest_label.height)
+  })
+}
+
+// The beads are drawn over the labels.
+fn bead_areas() -> List<Area> {
+  var areas = List<Area>()
+  for slot, found in pinboard.board.slots {
+    each = found else continue
+    (x, y) = in_pixels(on_ground(ground.relief, each.pitch))
+    areas.push(
+      Area.around(x, y - bead.beads_beneath(slot, each) * pile_step, glass_size, glass_size)
+    )
+  }
+
+  areas
+}
+
+fn in_pixels(point: Point) -> (Int, Int) {
+  (point.x * sky.room.width / geometry.width, point.y * sky.room.height / geometry.height)
 }
 
 // Fifteen labels would be too many, so only the listener's bonds get one.

@@ -98,7 +98,7 @@ fn push(slot: Slot, direction: Int) {
 }
 
 // Beads in unison are piled up so that each can be seen and caught, with the pinned ones beneath.
-fn beads_beneath(slot: Slot, bead: Bead) -> Int {
+pub fn beads_beneath(slot: Slot, bead: Bead) -> Int {
   var count = 0
   for other_slot, found in pinboard.board.slots {
     if found is some(other)

@@ -96,6 +96,8 @@ and comes back afterward, is only tested.** That goes for the beads, Yours, a ca
 - **Restoring saved beads** gives each the color, pitch and pin that it was saved with.
 - **A bead's controls act on that bead alone** when they pin it or remove it. Of the keys that it
   hears, only Enter and Space pin it, only Delete and Backspace remove it, and only arrows make it hop.
+- **While a bead is held, no other bead is given a key.** That the held one is the last taken, that its
+  keys do reach it, and that Space presses no button meanwhile, is only tested.
 - **Grabbing a bead or letting it go moves nothing.** A drop changes no other bead, and is refused only
   if the line is full.
 - **A dragged bead follows the hand.** It stays held, never passes the hand, and lags by 80 cents at most.
@@ -128,6 +130,8 @@ and comes back afterward, is only tested.** That goes for the beads, Yours, a ca
 - **The shelf lists each saved scale once, with its notes, root and voice,** and no two of its names are
   alike, ignoring case. That each shows the right name, in the right order, is only tested.
 - **A scale is removed only after a yes.** That it's the one that the question named is only tested.
+- **The page gives up a chosen scale by itself only** once it has removed that scale, or the library has said
+  that it's gone. That the library is right, and that Back and Forward bring the choice along, is only tested.
 - **A scale's link reads back as exactly its name, notes, root and voice.** That's proved of the text
   after the `?`, whenever writing and reading it end without a panic. Whatever any link offers has 1 to
   12 notes on the line, each at least 25 cents above the last. That the button copies the chosen scale,
@@ -137,6 +141,8 @@ and comes back afterward, is only tested.** That goes for the beads, Yours, a ca
   are the notes above From, up to To, in cents above From. Writing them as lines is only tested.
 - **On a phone, the valleys' labels are at least 80 cents apart,** and 40 from the line's ends. That this
   is room enough on a screen is only tested, from 320 pixels wide.
+- **The spots that the arcs' labels are given don't overlap** each other, or anything that they're told to
+  avoid. Measuring the caption and the labels is only tested, and so is that a label gets a spot if there's room.
 
 ### Checked by the compiler
 
@@ -184,6 +190,12 @@ under "Where those stop".
 - That the hand goes just as far as the pointer, wherever the bead was caught, that Shift and the
   arrows drag as a pointer does, that a slow double click still pins, and that one on an empty spot
   drops one loose bead.
+- That each press of a note gives one attack, without a click. attacks.tests plays the keys through the
+  synthesizer, and slow/repeats.py listens to the built page.
+- That each capture that isn't saved says so, once. unsaved.tests compares the notice with what's in storage.
+- That there's always a strip to swipe. test/swipes.py swipes three screens, and works it out for 132 sizes,
+  from 320 by 300, at every scroll.
+- That Back and Forward keep the choice of scale. test/wanders.py plays Chromium's history against a model.
 - That a second finger pins a held bead where it is, and that no press of a pin button counts twice.
 - That each held bead has one pointer on it, and that a pointer only holds a key that exists. Both
   are checked after every event in the page tests.
@@ -247,11 +259,14 @@ under "Where those stop".
 | state/ | The page's vars, and the tasks that move them on in time |
 | views/ | What's drawn, with its handlers, styles and page tests |
 
-The scripts in test/ try what a page test can't, such as a crash or another keyboard.
+The scripts in test/ try what a page test can't, such as a crash or another keyboard. The one in
+slow/ keeps real time, so run it by itself, as its first lines say. The page measures its stage, so all
+page tests need Chromium.
 
 The page uses Stet's look, icons, dialog, toasts, tooltips and shortcuts. The scale's keys don't go
 through the shortcuts, which don't report a key's release. It leaves out extra/gestures, which merges
 all fingers into one pan or zoom where here each holds its own bead, and extra/undo, since an undo
 would move pinned beads. The shelf is a row of buttons in a fixed order, with no columns, so it isn't
 an extra/data_table. From and To are plain selects, since widgets/range_slider steps through numbers and
-not named keys, and those options need none of the markup that widgets/menus is for.
+not named keys, and those options need none of the markup that widgets/menus is for. The arcs' labels
+don't use widgets/floating, which keeps one popup in the window, where these have to avoid each other.

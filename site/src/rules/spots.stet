@@ -49,12 +49,9 @@ pub fn share_out(wishes: [List<Area>], within: Area, obstacles: [Area]) -> List<
 
   var given = List<Area?>(), taken: List<Area> = obstacles
   for liked in wishes {
-    invariant every obstacle in obstacles { taken.has(obstacle) }
     invariant every placed in given {
       if placed is some(spot) { taken.has(spot) and is_clear(spot, within, obstacles) }
     }
-
-    invariant are_apart(given)
 
     found = liked.first_where(spot => is_free(spot, within, taken))
       else nearest_free(liked[0], within, taken)

@@ -61,8 +61,8 @@ It's written in Stet, whose pages are experimental. It has only been tried in Ch
   can't be saved. If two tabs take one name at the same moment, the later scale on the shelf is shown with
   a number. A scale that one tab renames just as another removes it may stay.
 - **The choice is the tab's own,** and lasts through reloads, links to beads, Back and Forward. The keys,
-  their marks and Play it through follow it, and a held key moves to its new note or falls silent. A tab is on Latest
-  capture when it's new, after it captures, and when the scale that it was playing goes.
+  their marks and Play it through follow it, and a held key moves to its new note or falls silent. A tab is
+  on Latest capture when it's new, after it captures, and when the scale that it was playing goes.
 - **A name** is one line of 1 to 40 characters, once outer spaces are trimmed, and differs from the shelf's
   others, ignoring case. A letter with its accents, or an emoji, is one character. A tab or any other
   control character is refused. Removing a scale asks first.

@@ -250,6 +250,13 @@ under "Where those stop".
   place on a US keyboard. If those mean different shortcuts, the letter wins.
 - **Sound** starts at the first touch, stops while the tab is hidden, and needs https or localhost.
 
+## Known limits
+
+- Rounding can make a valley on a flat hilltop, such as 588 in `?beads=p0_p1179&voice=flute`.
+- Export can save no file, and say nothing, for a name of very many bytes, such as 32 flags.
+- If the browser hasn't kept the earlier page, Back from a link to beads doesn't bring back the earlier work.
+- A damaged link to beads falls back on the opening beads or voice, and says nothing.
+
 ## The code
 
 | In site/src | |

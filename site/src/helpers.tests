@@ -1,20 +1,52 @@
-import test_tabs { BrowserTab, css, open_tab, wait }
+import test_tabs { BrowserTab, css, open_blank_tab, wait }
 import ./sound/speaker { Speaker }
 import ./sound/synth { Tone }
 
-// Opens the page, and waits for the opening bead to roll into its valley.
-pub fn open_at_rest() -> BrowserTab {
-  tab = open_tab("/")
-
-  // Every frame has to be painted, so this keeps the tests quick.
-  tab.set_frame_rate(20)
+// Opens the page, and waits for its beads to roll into their valleys. Every frame has to be
+// painted, so a low frame rate keeps a test quick.
+pub fn open_at_rest(
+  address: Str = "/",
+  size: (Int, Int)? = none,
+  has_touch: Bool = false,
+  frame_rate: Int = 20,
+) -> BrowserTab {
+  tab = open_blank_tab()
+  if has_touch { tab.add_touch_screen() }
+  if size is some((width, height)) { tab.resize(width, height) }
+  tab.visit(address)
+  tab.set_frame_rate(frame_rate)
   wait(2s)
+  tab
+}
+
+// Captures a preset's valleys, and waits for them to play through. The beads are hushed, so that
+// only the keys are heard.
+pub fn open_with_scale(preset: Str, address: Str = "/", frame_rate: Int = 20) -> BrowserTab {
+  tab = open_at_rest(address, frame_rate: frame_rate)
+  tab.click("Beads hum")
+  capture(tab, preset)
+  wait(4s)
   tab
 }
 
 pub fn pitch_of(tab: BrowserTab, name: Str) -> Int {
   (tab.attribute("{name} bead", "aria-valuenow") else "").to_int() else panic("a bead has a pitch")
 }
+
+pub fn is_pinned(tab: BrowserTab, name: Str) -> Bool {
+  pressed = tab.attribute("Pin {name}", "aria-pressed") else ""
+  if pressed is not "true" | "false" { panic("a pin button says whether it's pressed") }
+  pressed == "true"
+}
+
+// Each bead's name and pitch, as in "Pearl p0, Amber 702".
+pub fn beads_shown(tab: BrowserTab) -> Text {
+  tab.texts(css(".reading strong"))
+    .map(name => "{name} {if is_pinned(tab, name) { "p" } else { "" }}{pitch_of(tab, name)}")
+    .join(", ")
+}
+
+pub fn voice_name(tab: BrowserTab) -> Text { tab.texts(css(".voice-name"))[0] }
 
 pub fn valleys(tab: BrowserTab) -> Text { tab.texts(css(".valley")).join(" ") }
 
@@ -112,4 +144,45 @@ pub fn notes_played(tab: BrowserTab) -> List<Int> {
   for letter in letters { tab.key_up(letter) }
   wait(200ms)
   played
+}
+
+// Two keys of the scale that Strings gives.
+pub table StringsKey | letter: Str | label: Str {
+  q                  | "q"         | "Key Q, C4"
+  p                  | "p"         | "Key P, C5"
+}
+
+// Each way of playing a key.
+pub type Player = letter | mouse | finger | enter | space
+
+pub fn Player.press(self, tab: BrowserTab, key: StringsKey) {
+  match self {
+    :letter => tab.key_down(key.letter)
+    :mouse => {
+      tab.hover(key.label)
+      tab.pointer_down()
+    }
+    :finger => tab.finger_down(key.label, 20.0, 20.0)
+    :enter => {
+      tab.focus(key.label)
+      tab.key_down("enter")
+    }
+    // A button takes Space as it comes up, so that can only tap.
+    :space => tab.press_in(key.label, "space")
+  }
+}
+
+pub fn Player.repeat(self, tab: BrowserTab, key: StringsKey) {
+  if self == :letter { tab.key_repeat(key.letter) }
+  if self == :enter { tab.key_repeat("enter") }
+}
+
+pub fn Player.let_go(self, tab: BrowserTab, key: StringsKey) {
+  match self {
+    :letter => tab.key_up(key.letter)
+    :mouse => tab.pointer_up()
+    :finger => tab.finger_up()
+    :enter => tab.key_up("enter")
+    :space => {}
+  }
 }

@@ -1,7 +1,8 @@
 // Piano tuning, and the two seconds for which the beads then wait.
-import test_tabs { BrowserTab, css, open_blank_tab, open_tab, wait }
+import test_tabs { BrowserTab, css, open_tab, wait }
 import ./helpers {
-  Ear, grab, mute, notes_played, pitch_of, pitches_heard, point_at, scales_listed, valleys,
+  Ear, grab, mute, notes_played, open_at_rest, pitch_of, pitches_heard, point_at, scales_listed,
+  valleys,
 }
 import ./sound/speaker { Speaker }
 
@@ -9,12 +10,8 @@ with test_tabs, Speaker = Ear {}
 
 const major_chord = "/?beads=p0_386_702&voice=strings"
 
-fn open_scene(address: Str) -> BrowserTab {
-  tab = open_tab(address)
-  tab.set_frame_rate(20)
-  wait(2s)
-  tab
-}
+// The whole page fits on this, so that two fingers can reach any two controls.
+const tall_phone = (390, 1800)
 
 fn pitches(tab: BrowserTab) -> List<Int> {
   tab.texts(css(".reading strong")).map(name => pitch_of(tab, name))
@@ -23,7 +20,7 @@ fn pitches(tab: BrowserTab) -> List<Int> {
 fn meter(tab: BrowserTab) -> Text { tab.texts(css(".total"))[0] }
 
 test "a pure major chord hums as a piano's for two seconds, and then rolls back" {
-  tab = open_scene(major_chord)
+  tab = open_at_rest(major_chord)
   expect meter(tab) == "4.82" and pitches_heard() == []
   tab.click("Piano tuning")
   expect pitches(tab) == [0, 400, 700] and pitches_heard() == [0, 400, 700]
@@ -37,8 +34,8 @@ test "a pure major chord hums as a piano's for two seconds, and then rolls back"
 }
 
 test "the landscape is that of the tuned chord" {
-  tuned = open_scene("/?beads=p0_p400&voice=strings")
-  tab = open_scene(major_chord)
+  tuned = open_at_rest("/?beads=p0_p400&voice=strings")
+  tab = open_at_rest(major_chord)
   pure = valleys(tab)
   tab.click("Piano tuning")
   wait(1.5s)
@@ -47,7 +44,7 @@ test "the landscape is that of the tuned chord" {
 }
 
 test "a bead may roll to another valley than it came from" {
-  tab = open_scene("/?beads=p0_267&voice=strings")
+  tab = open_at_rest("/?beads=p0_267&voice=strings")
   expect meter(tab) == "2.43"
   tab.click("Piano tuning")
   expect pitches(tab) == [0, 300] and meter(tab) == "2.45"
@@ -57,20 +54,20 @@ test "a bead may roll to another valley than it came from" {
 
 test "a bead goes to its nearest key, and upward from halfway" {
   (from, to) = each((349, 300), (350, 400), (-150, -100), (-151, -200), (1550, 1600), (700, 700))
-  tab = open_scene("/?beads={from}")
+  tab = open_at_rest("/?beads={from}")
   expect pitches(tab) == [from]
   tab.click("Piano tuning")
   expect pitches(tab) == [to]
 }
 
 test "a pinned bead stays between two keys" {
-  tab = open_scene("/?beads=p30_p350_732&voice=strings")
+  tab = open_at_rest("/?beads=p30_p350_732&voice=strings")
   tab.click("Piano tuning")
   expect pitches(tab) == [30, 350, 700]
 }
 
 test "the button is disabled on an empty line, and is there on a full one" {
-  tab = open_scene("/?beads=349")
+  tab = open_at_rest("/?beads=349")
   tab.click("Remove Pearl")
   expect tab.is_disabled("Piano tuning")
   for _ in 0..6 { tab.click("Drop a bead") }
@@ -80,7 +77,7 @@ test "the button is disabled on an empty line, and is there on a full one" {
 
 test "a press changes neither the voice, nor Yours, nor a scale, nor the choice" {
   set_time_limit(120s)
-  tab = open_scene("/?beads=p0_240&voice=gong")
+  tab = open_at_rest("/?beads=p0_240&voice=gong")
   for control in ["Capture the valleys", "Keep", "Choose Gong"] { tab.click(control) }
   expect meter(tab) == "2.32"
   tab.click("Piano tuning")
@@ -93,7 +90,7 @@ test "a press changes neither the voice, nor Yours, nor a scale, nor the choice"
 }
 
 test "another press starts the two seconds again" {
-  tab = open_scene(major_chord)
+  tab = open_at_rest(major_chord)
   tab.click("Piano tuning")
   wait(1.5s)
   tab.click("Piano tuning")
@@ -119,7 +116,7 @@ test "a press stops beads that are rolling fast, and they start again slowly" {
 }
 
 test "the keyboard presses the button and starts the sound, unless it has been turned off" {
-  tab = open_scene(major_chord)
+  tab = open_at_rest(major_chord)
   tab.press_in("Piano tuning", each("enter", "space"))
   expect pitches_heard() == [0, 400, 700] and not Speaker.wake.calls.is_empty()
   tab.click("Mute")
@@ -128,7 +125,7 @@ test "the keyboard presses the button and starts the sound, unless it has been t
 }
 
 fn half_a_second_after_a_press(address: Str) -> BrowserTab {
-  tab = open_scene(address)
+  tab = open_at_rest(address)
   tab.click("Piano tuning")
   wait(500ms)
   tab
@@ -208,7 +205,7 @@ test "nothing else ends the wait, or makes it longer" {
 // Amber's valley goes when Sky is tuned, so its hand would draw it down the slope at once.
 test "a held bead stays where it is, and neither dragging it nor letting go ends the wait" {
   set_time_limit(120s)
-  tab = open_scene("/?beads=p0_386_1088&voice=strings")
+  tab = open_at_rest("/?beads=p0_386_1088&voice=strings")
   grab(tab, "Amber")
   point_at(tab, 400)
   wait(500ms)
@@ -227,7 +224,7 @@ test "a held bead stays where it is, and neither dragging it nor letting go ends
 }
 
 test "a bead that Shift holds stays in the hand, and its next arrow ends the wait" {
-  tab = open_scene(major_chord)
+  tab = open_at_rest(major_chord)
   tab.focus("Sky bead")
   tab.key_down("shift")
   tab.press("right")
@@ -239,19 +236,13 @@ test "a bead that Shift holds stays in the hand, and its next arrow ends the wai
   expect pitch_of(tab, "Amber") != 400
 }
 
-fn open_on_phone(address: Str) -> BrowserTab {
-  tab = open_blank_tab()
-  tab.add_touch_screen()
-  tab.resize(390, 1800)
-  tab.visit(address)
-  tab.set_frame_rate(20)
-  wait(2s)
-  tab
-}
-
 test "a tap tunes a full line on a phone, which doesn't scroll sideways" {
   set_time_limit(120s)
-  tab = open_on_phone("/?beads=p0_386_702_969_1200_1586&voice=strings")
+  tab = open_at_rest(
+    "/?beads=p0_386_702_969_1200_1586&voice=strings",
+    size: tall_phone,
+    has_touch: true,
+  )
   tab.tap("Piano tuning")
   expect pitches_heard() == [0, 400, 700, 1000, 1200, 1600]
   expect not tab.overflows_horizontally(css("html"))
@@ -259,7 +250,7 @@ test "a tap tunes a full line on a phone, which doesn't scroll sideways" {
 
 test "a second finger presses the button while the first holds a bead or a key" {
   set_time_limit(120s)
-  tab = open_on_phone(major_chord)
+  tab = open_at_rest(major_chord, size: tall_phone, has_touch: true)
   tab.press("c")
   holds_bead = each(true, false)
   tab.finger_down(css(if holds_bead { "#bead-2" } else { ".key:first-child" }), 20.0, 20.0)

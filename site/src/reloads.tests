@@ -1,22 +1,10 @@
 import random
 import test_tabs { BrowserTab, css, open_tab, wait }
-import ./helpers { Ear, grab, open_at_rest, pitch_of, point_at }
+import ./helpers { Ear, beads_shown, grab, mute, open_at_rest, point_at, voice_name }
 import ./sound/speaker { Speaker }
 
 // These use the real speaker, since a page that's being left can't reach a test's own.
 with test_tabs
-
-// Each bead's name and pitch, as in "Pearl p0, Amber 702".
-fn beads_shown(tab: BrowserTab) -> Text {
-  tab.texts(css(".reading strong"))
-    .map(name => {
-      pin = if tab.attribute("Pin {name}", "aria-pressed") == "true" { "p" } else { "" }
-      "{name} {pin}{pitch_of(tab, name)}"
-    })
-    .join(", ")
-}
-
-fn voice_name(tab: BrowserTab) -> Text { tab.texts(css(".voice-name"))[0] }
 
 test "a reload brings back the tab's own beads and voice, and a link still shows the link's" {
   set_time_limit(120s)
@@ -164,9 +152,7 @@ test "a reload changes nothing, whatever came just before it and however the tab
   for step in steps {
     take_step(tab, step, edit rng)
     wait(300ms)
-
-    // A page that's silent has nothing to tell the Ear as it's left.
-    if tab.is_visible("Mute") { tab.click("Mute") }
+    mute(tab)
     before = work_shown(tab)
     tab.reload()
     expect work_shown(tab) == before

@@ -2,7 +2,7 @@
 // may change those, and this checks which of the player's steps do.
 import random
 import test_tabs { BrowserTab, css, open_tab, wait }
-import ./helpers { Ear, pitch_of, valleys }
+import ./helpers { Ear, is_pinned, pitch_of, valleys, voice_name }
 import ./rules/beads { Slot }
 import ./rules/voice { Preset }
 import ./sound/speaker { Speaker }
@@ -40,7 +40,7 @@ data Model { seats: List<Seat>, intervals: Text = "", summary: Text = "" }
 fn seats_shown(tab: BrowserTab) -> List<Seat> {
   names.map(name => {
     if not tab.is_visible("{name} bead") { return Seat.empty }
-    if tab.attribute("Pin {name}", "aria-pressed") != "true" { return Seat.loose }
+    if not is_pinned(tab, name) { return Seat.loose }
     Seat.pinned(pitch_of(tab, name))
   })
 }
@@ -72,7 +72,7 @@ fn Model.note_capture(edit self, tab: BrowserTab) {
   count = tab.count(css(".valley"))
   if count == 0 { return }
   @intervals = valleys(tab)
-  @summary = "{count.with_noun("note", "notes")} from {tab.texts(css(".voice-name"))[0]}"
+  @summary = "{count.with_noun("note", "notes")} from {voice_name(tab)}"
 }
 
 fn step_aside(tab: BrowserTab, aside: Aside) {

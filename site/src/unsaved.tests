@@ -1,7 +1,7 @@
 // Captures while the browser's storage comes and goes.
 import random
 import test_tabs { BrowserTab, css, open_tab, wait }
-import ./helpers { Ear, capture, notes_played }
+import ./helpers { Ear, capture, notes_played, voice_name }
 import ./sound/speaker { Speaker }
 
 with test_tabs, Speaker = Ear {}
@@ -51,7 +51,7 @@ test "after each capture, there's one notice if it isn't in storage, and none if
 
     expect notices(tab) <= 1
     if step is :by_button | :by_key {
-      voice = tab.texts(css(".voice-name"))[0].lower_ascii()
+      voice = voice_name(tab).lower_ascii()
       is_saved = (tab.stored(:unsent, "scale") else "").contains("\"preset\":\"{voice}\"")
       expect notices(tab) == if is_saved { 0 } else { 1 }
     }

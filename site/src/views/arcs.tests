@@ -23,14 +23,6 @@ test "each two beads have an arc, and those of the last one touched have labels"
   expect tab.texts(css(".interval")) == ["3:2", "6:5"]
 }
 
-fn open_sized(link: Str, width: Int, height: Int) -> BrowserTab {
-  tab = open_tab("/?beads={link}")
-  tab.resize(width, height)
-  tab.set_frame_rate(10)
-  wait(3s)
-  tab
-}
-
 fn expect_clear_labels(tab: BrowserTab) {
   var others = tab.bounding_boxes(css(".caption h2, .hint, .caption dl"))
   for label in tab.bounding_boxes(css(".interval")) {
@@ -41,7 +33,7 @@ fn expect_clear_labels(tab: BrowserTab) {
 
 test "on a phone, a tuned chord's labels are clear of each other" {
   set_time_limit(120s)
-  tab = open_sized("p0_316_498_702_884_1200&voice=strings", 390, 800)
+  tab = open_at_rest("/?beads=p0_316_498_702_884_1200&voice=strings", size: (390, 800))
   tab.click("Piano tuning")
   wait(1s)
   expect tab.texts(css(".interval")) == ["2:1", "900¢", "700¢", "500¢", "300¢"]
@@ -50,16 +42,16 @@ test "on a phone, a tuned chord's labels are clear of each other" {
 
 test "the hint runs through no label" {
   set_time_limit(120s)
-  (width, height) = each((1280, 720), (1024, 600))
-  tab = open_sized("p0_386_702_1200_1586_200", width, height)
+  size = each((1280, 720), (1024, 600))
+  tab = open_at_rest("/?beads=p0_386_702_1200_1586_200", size)
   expect tab.texts(css(".interval")) == ["9:8", "182¢", "4:3", "996¢", "1382¢"]
   expect_clear_labels(tab)
 }
 
 test "a major chord shows both of its labels" {
   set_time_limit(120s)
-  (width, height) = each((390, 800), (1280, 720), (1024, 600))
-  tab = open_sized("p0_386_702&voice=strings", width, height)
+  size = each((390, 800), (1280, 720), (1024, 600))
+  tab = open_at_rest("/?beads=p0_386_702&voice=strings", size)
   expect tab.texts(css(".interval")) == ["3:2", "6:5"]
   expect_clear_labels(tab)
 }
@@ -75,7 +67,7 @@ test "in any still scene, each of the listener's arcs has a label on the stage t
   lowest = -200 + rng.below(1801 - spread)
   pins = List.filled_by(4, _ => "p{lowest + rng.below(spread + 1)}").join("_")
   voice = ["strings", "reed", "bell", "gong", "flute"][rng.below(5)]
-  tab = open_sized("{pins}_{-200 + rng.below(1801)}&voice={voice}", 1280, 800)
+  tab = open_at_rest("/?beads={pins}_{-200 + rng.below(1801)}&voice={voice}", size: (1280, 800))
   for step in 0..2 {
     for (width, height) in screens {
       tab.resize(width, height)

@@ -1,18 +1,9 @@
 import random
-import test_tabs { BrowserTab, css, open_blank_tab, wait }
-import ../helpers { Ear, grab, notes_played, pitch_of, x_at }
+import test_tabs { BrowserTab, css, wait }
+import ../helpers { Ear, grab, notes_played, open_at_rest, pitch_of, x_at }
 import ../sound/speaker { Speaker }
 
 with test_tabs, Speaker = Ear {}
-
-fn open_touch_screen(link_beads: Str) -> BrowserTab {
-  tab = open_blank_tab()
-  tab.add_touch_screen()
-  tab.visit("/?beads={link_beads}&voice=strings")
-  tab.set_frame_rate(4)
-  wait(1s)
-  tab
-}
 
 fn take_hold(tab: BrowserTab, name: Str, finger: Int = 1) {
   tab.finger_down("{name} bead", 23.0, 23.0, finger)
@@ -36,7 +27,7 @@ fn holds(tab: BrowserTab) -> Text {
 
 test "Space pins the bead under a finger, and not the one that was tapped before" {
   set_time_limit(120s)
-  tab = open_touch_screen("p0_p450_702")
+  tab = open_at_rest("/?beads=p0_p450_702", has_touch: true, frame_rate: 4)
   if each(true, false) { tab.tap("Amber bead") }
   wait(1s)
 
@@ -52,7 +43,7 @@ test "Space pins the bead under a finger, and not the one that was tapped before
 
 test "Space pins the bead under a finger, and doesn't press Capture again" {
   set_time_limit(120s)
-  tab = open_touch_screen("p0_386_702")
+  tab = open_at_rest("/?beads=p0_386_702", has_touch: true, frame_rate: 4)
   tab.tap("Capture the valleys")
   wait(4s)
   notes = [0, 193, 386, 702, 772, 884, 969, 1088, 1200, 1270, 1467, 1586]
@@ -66,7 +57,7 @@ test "Space pins the bead under a finger, and doesn't press Capture again" {
 
 test "Space pins the second of two held beads, and leaves the first in the hand" {
   set_time_limit(120s)
-  tab = open_touch_screen("p0_386_702")
+  tab = open_at_rest("/?beads=p0_386_702", has_touch: true, frame_rate: 4)
   take_hold(tab, "Sky")
   take_hold(tab, "Amber", finger: 2)
   tab.press("space")
@@ -101,7 +92,7 @@ type Focused = before_taking | while_holding | with_space_down
 test "Space pins the held bead and does nothing else, whatever has the focus and since when" {
   set_time_limit(120s)
   (focused, by_finger) = (each(Focused.all), each(true, false))
-  tab = open_touch_screen("p0_p450_702")
+  tab = open_at_rest("/?beads=p0_p450_702", has_touch: true, frame_rate: 4)
   tab.press("c")
   tab.click("Reed")
   wait(4s)
@@ -130,7 +121,7 @@ test "Space pins the held bead and does nothing else, whatever has the focus and
 test "each press of a key goes to the last taken of the beads that are still held" {
   set_time_limit(120s)
   var rng = random.new(u64(each(1..=5)))
-  tab = open_touch_screen("p0_386_702_1200_1586")
+  tab = open_at_rest("/?beads=p0_386_702_1200_1586", has_touch: true, frame_rate: 4)
   var model: List<Text> = ["pinned", "held", "held", "held", "held"]
   var taken = [1, 2, 3, 4][..].map(slot => slot)
   rng.shuffle(edit taken)
@@ -151,7 +142,7 @@ test "each press of a key goes to the last taken of the beads that are still hel
 
 test "a bead that Shift holds stays held until a later one takes the arrows" {
   set_time_limit(120s)
-  tab = open_touch_screen("p0_386_702_1200")
+  tab = open_at_rest("/?beads=p0_386_702_1200", has_touch: true, frame_rate: 4)
   tab.focus("Amber bead")
   tab.key_down("shift")
   tab.press("right")
@@ -168,7 +159,7 @@ test "a bead that Shift holds stays held until a later one takes the arrows" {
 test "a finger on a pinned bead gives it the keys, unless another bead is held" {
   set_time_limit(120s)
   is_holding = each(true, false)
-  tab = open_touch_screen("p0_p450_702")
+  tab = open_at_rest("/?beads=p0_p450_702", has_touch: true, frame_rate: 4)
   tab.focus("Amber bead")
   if is_holding { take_hold(tab, "Sky", finger: 2) }
   take_hold(tab, "Pearl")
@@ -178,7 +169,7 @@ test "a finger on a pinned bead gives it the keys, unless another bead is held" 
 
 test "a dialog keeps its keys while a bead is held" {
   set_time_limit(120s)
-  tab = open_touch_screen("p0_702")
+  tab = open_at_rest("/?beads=p0_702", has_touch: true, frame_rate: 4)
   take_hold(tab, "Amber")
   tab.press("?")
   tab.press("delete")

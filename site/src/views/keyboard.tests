@@ -1,5 +1,5 @@
 import test_tabs { BrowserTab, css, open_tab, role, wait }
-import ../helpers { Ear, heard, open_at_rest, pitches_heard, tab_to }
+import ../helpers { Ear, Player, heard, open_at_rest, open_with_scale, pitches_heard, tab_to }
 import ../sound/speaker { Speaker }
 
 with test_tabs, Speaker = Ear {}
@@ -7,16 +7,6 @@ with test_tabs, Speaker = Ear {}
 const just_intonation = "1:1 7:6 6:5 5:4 4:3 7:5 3:2 5:3 7:4 2:1 7:3 5:2"
 
 fn intervals(tab: BrowserTab) -> Text { tab.texts(css(".key strong")).join(" ") }
-
-// Captures a preset's valleys, and hushes the beads so that only the keys are heard.
-fn open_with_scale(preset: Str) -> BrowserTab {
-  tab = open_at_rest()
-  tab.click(preset)
-  tab.click("Beads hum")
-  tab.click("Capture the valleys")
-  wait(4s)
-  tab
-}
 
 test "a capture gives each valley a key, and marks it on the line" {
   tab = open_with_scale("Flute")
@@ -204,7 +194,6 @@ test "a key that a capture takes from under the mouse doesn't come back stuck do
   expect pitches_heard() == []
 }
 
-type Player = mouse | finger | letter | enter
 type Interruption = shorter_scale | other_tab | help
 
 test "no key is down once it's let go, whatever held it and whatever happened meanwhile" {
@@ -217,19 +206,7 @@ test "no key is down once it's let go, whatever held it and whatever happened me
   tab.press("c")
   for interruption in Interruption.all {
     tab.click("Flute")
-    match player {
-      :mouse => {
-        tab.hover("Key P, C5")
-        tab.pointer_down()
-      }
-      :finger => tab.finger_down("Key P, C5", 20.0, 20.0)
-      :letter => tab.key_down("p")
-      :enter => {
-        tab.focus("Key P, C5")
-        tab.key_down("enter")
-      }
-    }
-
+    player.press(tab, :p)
     expect pitches_heard().has(1200)
     match interruption {
       :shorter_scale => tab.press("c")
@@ -238,13 +215,7 @@ test "no key is down once it's let go, whatever held it and whatever happened me
     }
 
     wait(250ms)
-    match player {
-      :mouse => tab.pointer_up()
-      :finger => tab.finger_up()
-      :letter => tab.key_up("p")
-      :enter => tab.key_up("enter")
-    }
-
+    player.let_go(tab, :p)
     if interruption == :help { tab.click("Close") }
     tab.click("Strings")
     tab.press("c")

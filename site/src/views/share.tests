@@ -1,5 +1,5 @@
 import test_tabs { css, open_tab, wait }
-import ../helpers { open_at_rest, pitch_of, valleys }
+import ../helpers { is_pinned, open_at_rest, pitch_of, valleys }
 
 // These use the real speaker, since a page that's being left can't reach a test's own.
 with test_tabs
@@ -15,7 +15,7 @@ test "a friend who opens the link sees the same beads in the same landscape" {
   friend = open_tab(tab.address(), browser: "friend")
   wait(2s)
   expect pitch_of(friend, "Amber") == 737 and valleys(friend) == valleys(tab)
-  expect friend.attribute("Pin Pearl", "aria-pressed") == "true"
+  expect is_pinned(friend, "Pearl")
   expect friend.is_visible("Reshaped bell")
 }
 

@@ -1,6 +1,6 @@
 import random
 import test_tabs { BrowserTab, css, open_tab, wait }
-import ../helpers { Ear, drop_at, grab, open_at_rest, pitch_of, point_at, valleys, x_at }
+import ../helpers { Ear, drop_at, grab, is_pinned, open_at_rest, pitch_of, point_at, valleys, x_at }
 import ../rules/pitch { Pitch }
 import ../rules/roughness { Curve }
 import ../rules/scene
@@ -144,7 +144,7 @@ test "a pin outlasts a key that's held down, and a browser's shortcut" {
   tab.key_up("space")
   for key in ["ctrl+enter", "alt+backspace", "meta+delete"] {
     tab.press(key)
-    expect tab.attribute("Pin Amber", "aria-pressed") == "true"
+    expect is_pinned(tab, "Amber")
   }
 }
 
@@ -239,7 +239,7 @@ test "a double click pins a bead that wasn't the last one touched, and drops no 
   set_time_limit(120s)
   tab = open_tab("/?beads=p0_386_702_1200")
   double_click_slowly(tab, "Amber", 150ms)
-  expect tab.count(css(".bead")) == 4 and tab.attribute("Pin Amber", "aria-pressed") == "true"
+  expect tab.count(css(".bead")) == 4 and is_pinned(tab, "Amber")
 }
 
 test "a double click toggles just that bead's pin, in any landscape and at any pace" {
@@ -256,7 +256,7 @@ test "a double click toggles just that bead's pin, in any landscape and at any p
       double_click_slowly(tab, name, pause)
       pins[slot] = not pins[slot]
       expect tab.count(css(".bead")) == 4
-      expect names.map(it => tab.attribute("Pin {it}", "aria-pressed") == "true") == pins
+      expect names.map(it => is_pinned(tab, it)) == pins
     }
   }
 }
@@ -268,8 +268,7 @@ test "a double click on an empty spot drops one bead, and leaves it loose" {
   tab.double_click(css(".stage"))
   wait(2s)
   expect tab.count(css(".bead")) == 3
-  expect tab.count(css(".bead.pinned")) == 1
-    and tab.attribute("Pin Pearl", "aria-pressed") == "true"
+  expect tab.count(css(".bead.pinned")) == 1 and is_pinned(tab, "Pearl")
 }
 
 type Twice = quickly | slowly | by_finger

@@ -1,5 +1,5 @@
-import test_tabs { BrowserTab, css, open_blank_tab, wait }
-import ../helpers { Ear, grab, open_at_rest, pitch_of, point_at, valleys, x_at }
+import test_tabs { BrowserTab, css, wait }
+import ../helpers { Ear, grab, is_pinned, open_at_rest, pitch_of, point_at, valleys, x_at }
 import ../sound/speaker { Speaker }
 
 with test_tabs, Speaker = Ear {}
@@ -7,10 +7,10 @@ with test_tabs, Speaker = Ear {}
 test "the tray names each bead's note, and pins and unpins it" {
   tab = open_at_rest()
   expect tab.texts(css(".reading span")) == ["C4", "G4 +2"]
-  expect tab.attribute("Pin Amber", "aria-pressed") == "false"
+  expect not is_pinned(tab, "Amber")
   tab.click("Pin Amber")
   tab.press_in("Amber bead", "right")
-  expect tab.attribute("Pin Amber", "aria-pressed") == "true" and pitch_of(tab, "Amber") == 702
+  expect is_pinned(tab, "Amber") and pitch_of(tab, "Amber") == 702
   tab.click("Pin Amber")
   tab.press_in("Amber bead", "right")
   expect tab.texts(css(".reading span")) == ["C4", "A4 −16"]
@@ -49,21 +49,12 @@ test "the page stops rolling once its beads are at rest, and starts again when t
 
 // Opens the page on a phone, where the first finger drags Amber up the hill near 110 cents.
 fn hold_amber_on_a_hill() -> BrowserTab {
-  tab = open_blank_tab()
-  tab.add_touch_screen()
-  tab.resize(390, 800)
-  tab.visit("/")
-  tab.set_frame_rate(20)
-  wait(2s)
+  tab = open_at_rest(size: (390, 800), has_touch: true)
   tab.finger_down("Amber bead", 23.0, 23.0)
   tab.finger_move(css(".stage"), x_at(tab, 110), 120.0)
   wait(200ms)
   expect 100 < pitch_of(tab, "Amber") < 140
   tab
-}
-
-fn is_pinned(tab: BrowserTab, name: Str) -> Bool {
-  tab.attribute("Pin {name}", "aria-pressed") == "true"
 }
 
 test "a second finger pins the bead that the first is holding, and one finger unpins it" {

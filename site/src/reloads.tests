@@ -90,6 +90,30 @@ test "a bead that's held at a reload comes back loose, and rolls from there" {
   expect beads_shown(tab) == "Pearl p0, Amber 1200"
 }
 
+test "after a reload, the landscape and a capture are those of the last loose bead" {
+  set_time_limit(120s)
+  tab = open_at_rest("/?beads=p0_386_702&voice=strings")
+  tab.click("Amber bead")
+  expect tab.texts(css(".caption h2")) == ["What Amber feels"]
+  tab.reload()
+  expect beads_shown(tab) == "Pearl p0, Amber 386, Sky 702"
+  expect tab.texts(css(".caption h2")) == ["What Sky feels"]
+  tab.click("Capture the valleys")
+  expect (tab.stored(:unsent, "scale") else "").contains(
+    "[0,193,386,702,772,884,969,1088,1200,1270,1467,1586]"
+  )
+}
+
+test "a link that leaves out the beads or the voice gets the opening ones, and not the tab's" {
+  set_time_limit(120s)
+  tab = open_at_rest("/?beads=p100_p500&voice=bell")
+  tab.visit("/?voice=gong")
+  wait(2s)
+  expect (beads_shown(tab), voice_name(tab)) == ("Pearl p0, Amber 720", "Gong")
+  tab.visit("/?beads=p100")
+  expect (beads_shown(tab), voice_name(tab)) == ("Pearl p100", "Strings")
+}
+
 test "an empty line stays empty, and saved work that's damaged is ignored" {
   set_time_limit(120s)
   tab = open_at_rest()

@@ -101,8 +101,8 @@ class Chromium:
         box = self.box_of(selector)
         return {"x": box["x"] + box["width"] / 2, "y": box["y"] + box["height"] / 2}
 
-    def mouse(self, kind, point):
-        self.call("Input.dispatchMouseEvent", type=kind, button="left", clickCount=1, **point)
+    def mouse(self, kind, point, button="left"):
+        self.call("Input.dispatchMouseEvent", type=kind, button=button, clickCount=1, **point)
 
     def touch(self, kind, *points):
         self.call("Input.dispatchTouchEvent", type=kind, touchPoints=points)

@@ -1,7 +1,7 @@
 import test_tabs { BrowserTab, css, open_tab, wait }
 import ../helpers {
-  Ear, capture, capture_and_keep, gong_notes, heard, key_notes, mute, notes_played, pitch_of,
-  remove_scale, rename, scales_listed,
+  Ear, beads_shown, capture, capture_and_keep, gong_notes, heard, key_notes, mute, notes_played,
+  open_at_rest, pitch_of, remove_scale, rename, scales_listed, voice_name,
 }
 import ../sound/speaker { Speaker }
 
@@ -59,6 +59,18 @@ test "a scale's link is listed and chosen in that tab alone, and changes nothing
   tab.click("Choose Sléndro & 5 #1?, from a link")
   tab.click("Keep")
   expect scales_listed(tab) == "Sléndro & 5 #1? from a link*, Latest capture, Sléndro & 5 #1?"
+}
+
+test "a link to a scale and to beads counts as a scale's link alone, even after a reload" {
+  set_time_limit(120s)
+  tab = open_at_rest("/?beads=p100_p500&voice=bell", frame_rate: 4)
+  tab.visit("/?scale=Fifth&notes=0_702&root=0&timbre=gong&v=1&beads=p900&voice=reed")
+  for _ in 0..2 {
+    expect scales_listed(tab) == "Fifth from a link*" and key_notes(tab) == "C4, G4 +2"
+    expect (beads_shown(tab), voice_name(tab)) == ("Pearl p100, Amber p500", "Bell")
+    expect tab.address() == "/?beads=p100_p500&voice=bell#changed"
+    tab.reload()
+  }
 }
 
 test "a damaged link offers no scale, and says so once" {

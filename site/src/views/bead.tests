@@ -1,6 +1,6 @@
 import random
 import test_tabs { BrowserTab, css, wait }
-import ../helpers { Ear, grab, notes_played, open_at_rest, pitch_of, x_at }
+import ../helpers { Ear, beads_shown, grab, notes_played, open_at_rest, pitch_of, x_at }
 import ../sound/speaker { Speaker }
 
 with test_tabs, Speaker = Ear {}
@@ -62,6 +62,19 @@ test "Space pins the second of two held beads, and leaves the first in the hand"
   take_hold(tab, "Amber", finger: 2)
   tab.press("space")
   expect holds(tab) == "pinned pinned held"
+}
+
+test "a second finger on a bead takes it over from the first" {
+  set_time_limit(120s)
+  tab = open_at_rest("/?beads=700", has_touch: true, frame_rate: 4)
+  take_hold(tab, "Pearl")
+  take_hold(tab, "Pearl", finger: 2)
+  tab.finger_move(css(".stage"), x_at(tab, 300), 120.0)
+  tab.finger_up()
+  expect holds(tab) == "held" and beads_shown(tab) == "Pearl 700"
+  tab.finger_move(css(".stage"), x_at(tab, 1000), 120.0, finger: 2)
+  tab.finger_up(finger: 2)
+  expect holds(tab) == "loose" and beads_shown(tab) == "Pearl 1000"
 }
 
 // All that a stray press could change, apart from the beads.

@@ -87,6 +87,19 @@ test "a key with no valley, and a browser's shortcut, play nothing" {
   expect pitches_heard() == []
 }
 
+test "Command lets go of every key, and they can be played again" {
+  tab = open_with_scale("Strings", "/?beads=p0&voice=strings")
+  for key in ["q", "u"] { tab.key_down(key) }
+  wait(1s)
+  expect pitches_heard() == [0, 702] and tab.count(css(".key.down")) == 2
+  tab.press("meta")
+  expect pitches_heard() == [] and tab.count(css(".key.down")) == 0
+  for key in ["q", "u"] { tab.key_up(key) }
+  tab.key_down("q")
+  wait(1s)
+  expect pitches_heard() == [0] and tab.texts(css(".key.down .letter")) == ["Q"]
+}
+
 test "a held key doesn't stick when the tab is left" {
   tab = open_with_scale("Flute")
   tab.key_down("w")

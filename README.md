@@ -195,7 +195,7 @@ under "Where those stop".
 - That each capture that isn't saved says so, once. unsaved.tests compares the notice with what's in storage.
 - That there's always a strip to swipe. test/swipes.py swipes three screens, and works it out for 132 sizes,
   from 320 by 300, at every scroll.
-- That Back and Forward keep the choice of scale. test/wanders.py plays Chromium's history against a model.
+- That Back and Forward keep the choice of scale. test/choice_against_model.py plays Chromium's history against a model.
 - That a second finger pins a held bead where it is, and that no press of a pin button counts twice.
 - That each held bead has one pointer on it, and that a pointer only holds a key that exists. Both
   are checked after every event in the page tests.
@@ -207,7 +207,7 @@ under "Where those stop".
   typing a name plays nothing.
 - That the keys show the chosen scale, and that none stays down once it's let go.
 - That a reload changes no bead and no voice, after any step, and that links and other tabs are kept
-  apart from that. test/history.py tries Back in Chromium.
+  apart from that. test/back_keeps_work.py tries Back in Chromium.
 - Which key runs which shortcut. test/layouts.py tries the letter rows of five keyboards in Chromium.
 - That Tab reaches each overtone's bend, and each tip.
 - That all twelve keys are drawn and go down when they're pressed, and that the scale is read back

@@ -2,9 +2,8 @@
 """Kills a real browser after captures and changes to the shelf, since a page test's storage never loses a write."""
 import time
 
-from support.chromium import expect_texts, open_tab, wait_for
-
-GONG = ["1:1", "240¢", "335¢", "480¢", "720¢", "960¢", "2:1", "1440¢"]
+from support.chromium import expect_texts, open_tab
+from support.moves import GONG, keep, remove, rename
 
 
 def capture(tab, preset):
@@ -38,14 +37,12 @@ with open_tab() as tab:
         ("/?beads=p700", "Strings", "Strings 2"),
     ]:
         tab.visit(address)
-        wait_for("the shelf", lambda: tab.texts(".kept, .none-kept"), bool)
         capture(tab, preset)
-        tab.click("Keep")
+        keep(tab, name)
         shelf.append(name)
         expect_texts(tab, ".kept", shelf)
         if address == "/?beads=p400":
-            tab.start_renaming(name, "Quince moon?")
-            tab.click("Rename")
+            rename(tab, name, "Quince moon?")
             shelf[-1] = "Quince moon?"
         if address != "/?beads=p700":
             time.sleep(2)
@@ -53,11 +50,8 @@ with open_tab() as tab:
     crash(tab)
     expect_texts(tab, ".kept", ["Strings", "Gong", "Quince moon?", "Strings 2"])
 
-    tab.start_renaming("Gong", "Gamelan")
-    tab.click("Rename")
-    tab.click("Remove the scale Strings")
-    wait_for("the question", lambda: tab.texts("dialog.confirm"), bool)
-    tab.click("Remove")
+    rename(tab, "Gong", "Gamelan")
+    remove(tab, "Strings")
     crash(tab)
     expect_texts(tab, ".kept", ["Gamelan", "Quince moon?", "Strings 2"])
     tab.click("Choose Gamelan")

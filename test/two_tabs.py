@@ -3,11 +3,11 @@
 import time
 
 from support.chromium import expect_texts, open_tab, wait_for
+from support.moves import scale_link, start_removing, start_renaming
 
 
 def open_scale(tab, note):
-    tab.visit(f"/?scale=Tie&notes={note}&root=0&timbre=gong&v=1")
-    wait_for("the shelf", lambda: tab.texts(".kept, .none-kept"), bool)
+    tab.visit(scale_link("Tie", note))
     expect_texts(tab, ".key strong", [f"{note}¢"])
 
 
@@ -39,15 +39,15 @@ with open_tab() as one:
         expect_shelf(tabs, count)
 
     names = one.texts(".kept")
-    one.start_renaming(names[0], "Same")
-    other.start_renaming(names[2], "Same")
+    start_renaming(one, names[0], "Same")
+    start_renaming(other, names[2], "Same")
     together((one, "Rename"), (other, "Rename"))
     expect_shelf(tabs, 5)
 
     # One tab's removal doesn't take what the other is keeping.
     open_scale(one, 60)
     open_scale(other, 60)
-    other.click(f"Remove the scale {names[4]}")
+    start_removing(other, names[4])
     together((one, "Keep"), (other, "Remove"))
     open_scale(one, 70)
     expect_shelf(tabs, 5)

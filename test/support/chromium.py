@@ -68,8 +68,20 @@ class Chromium:
         return reply["result"].get("value")
 
     def visit(self, address):
-        self.call("Page.navigate", url=self.site + address)
-        wait_for("the page", lambda: self.texts("h1"), bool)
+        self.arrive(lambda: self.call("Page.navigate", url=self.site + address))
+
+    def go(self, offset):
+        """Moves through the history, where 0 reloads, and returns whether the page there was woken."""
+        return self.arrive(lambda: self.evaluate(f"history.go({offset})"))
+
+    def arrive(self, step):
+        here = self.evaluate("window.mark ??= Math.random()")
+        step()
+        wait_for("another page", lambda: self.evaluate("window.mark"), lambda mark: mark != here)
+
+        # Chromium won't keep a page for Back if it's left while it's still opening its storage.
+        wait_for("the shelf", lambda: self.texts(".kept, .none-kept"), bool)
+        return self.evaluate("'mark' in window")
 
     def texts(self, selector):
         matches = f"[...document.querySelectorAll({json.dumps(selector)})]"
@@ -81,12 +93,6 @@ class Chromium:
         name = "(button.ariaLabel ?? button.textContent)"
         click = f"{buttons}.find(button => {name} == {json.dumps(label)}).click()"
         self.evaluate(f"setTimeout(() => {click}, {at * 1000} - Date.now())" if at else click)
-
-    def start_renaming(self, name, to):
-        self.click(f"Rename {name}")
-        wait_for("the field", lambda: self.evaluate("document.activeElement.tagName"), "INPUT".__eq__)
-        self.evaluate("document.activeElement.select()")
-        self.call("Input.insertText", text=to)
 
     def resize(self, width, height):
         """Gives the tab a touch screen of this size."""

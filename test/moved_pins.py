@@ -6,7 +6,7 @@ ON_RESIZE = """
 task start_over {
   loop {
     await Window.wait_for(["resize"])
-    for pointer in @grips.keys() { let_go(pointer) }
+    for holder in @all.keys() { let_go(holder) }
     %s
   }
 }
@@ -35,6 +35,6 @@ for change, reason in [
     ("pinboard.toggle_pin(0)", "never uses Board.toggle_pin"),
 ]:
     opening = "import ./arrival { first_board }\n" if "first_board" in change else ""
-    expect_refusal("state/line.stet", ON_RESIZE % change, reason, opening)
+    expect_refusal("state/grips.stet", ON_RESIZE % change, reason, opening)
 
 expect_refusal("views/tray.stet", UNDO_BUTTON, UNPROVED)

@@ -10,11 +10,14 @@ import ./rules/voices { Voices }
 import ./sound/speaker { Speaker, WebAudio }
 import ./state/arrival
 import ./state/choice
+import ./state/grips
 import ./state/keys
 import ./state/library
 import ./state/line
 import ./state/memory
 import ./state/mixer
+import ./state/piano
+import ./state/rolling
 import ./views/bead
 import ./views/help { Help }
 import ./views/keyboard { Keyboard }
@@ -69,17 +72,17 @@ claim never uses bead.press_held except [stage.Stage, key_down]
 // Apart from rolling, a bead goes somewhere else only by a drag, by its own keys or by Piano
 // tuning.
 claim never uses Board.place except [Board.follow_hand, bead.press]
-claim never uses Board.pull except [line.grab, line.pull]
-claim never uses line.pull except [stage.drag, bead.press]
+claim never uses Board.pull except [grips.grab, grips.pull]
+claim never uses grips.pull except [stage.drag, bead.press]
 claim never uses Board.tune_to_piano except [tray.PianoButton]
 
 // Only taking hold of a bead, moving one with the arrows or dropping one cuts the wait short.
-claim never uses line.end_wait except [
-  line.grab,
+claim never uses piano.end_wait except [
+  grips.grab,
   line.hop,
   bead.push,
   line.drop,
-  line.time_the_wait,
+  piano.time_the_wait,
 ]
 
 // Only the voice's own panel changes the voice, so nothing that's done with a scale can.

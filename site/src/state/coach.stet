@@ -1,5 +1,6 @@
 // Suggests the next thing to try, until everything has been tried once.
 import ../rules/voice { Voice }
+import ./grips
 import ./keys
 import ./line
 import ./pinboard
@@ -19,7 +20,7 @@ live in_progress = Lesson.all.filter(is_being_done)
 
 fn is_being_done(lesson: Lesson) -> Bool {
   match lesson {
-    :drag => line.has_been_moved
+    :drag => grips.has_dragged or line.has_hopped
     :drop => pinboard.board.slots.count(bead => bead is not none) > 2
     :reshape => timbre.voice != Voice.of(:strings)
     :capture => keys.captured is not none

@@ -1,15 +1,15 @@
 // The ground as it's drawn. It flows toward the true landscape, so that the eye can follow a
 // change.
 import ./frames
-import ./line
+import ./listener
 
 const flow_seconds = 0.07
 
 // A difference in the relief that's smaller than this can't be seen.
 const close_enough = 0.002
 
-live target = line.landscape.relief()
-pub var relief = line.landscape.relief()
+live target = listener.landscape.relief()
+pub var relief = listener.landscape.relief()
 
 task flow {
   run while @relief != @target

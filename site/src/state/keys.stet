@@ -4,7 +4,7 @@ import storage
 import widgets/toasts
 import ../rules/scale { Scale }
 import ./choice
-import ./line
+import ./listener
 import ./timbre
 
 // Even the lightest tap sounds for this long.
@@ -45,9 +45,9 @@ tested claim every finger, key in @held { finger is :typing(_) or key < @note_co
 
 // If there's no valley, this keeps the old scale and returns false.
 pub fn capture() -> Bool {
-  claim result == (old Scale.capture(line.landscape, timbre.voice) is not none)
+  claim result == (old Scale.capture(listener.landscape, timbre.voice) is not none)
 
-  new = Scale.capture(line.landscape, timbre.voice) else return false
+  new = Scale.capture(listener.landscape, timbre.voice) else return false
   keep(new)
   choice.choose(:latest)
   run_up.stop()
@@ -57,7 +57,7 @@ pub fn capture() -> Bool {
 // This is the only code that changes the latest capture.
 fn keep(new: Scale) {
   // It's the scale of the landscape that's on show, in the voice that made it.
-  proved require Scale.capture(line.landscape, timbre.voice) == new
+  proved require Scale.capture(listener.landscape, timbre.voice) == new
 
   @saved.set(Saved { scale: new })
   say_if_unsaved()

@@ -5,7 +5,6 @@ import ../sound/speaker { Speaker }
 import ../sound/synth { Tone }
 import ./choice
 import ./keys
-import ./line
 import ./pinboard
 import ./timbre
 

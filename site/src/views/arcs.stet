@@ -5,7 +5,7 @@ import ../rules/bonds { Bond }
 import ../rules/pitch
 import ../rules/spots { Area }
 import ../state/ground
-import ../state/line
+import ../state/listener
 import ../state/pinboard
 import ../state/timbre
 import ./bead
@@ -84,7 +84,7 @@ fn in_pixels(point: Point) -> (Int, Int) {
 
 // Fifteen labels would be too many, so only the listener's bonds get one.
 fn is_in_focus(bond: Bond) -> Bool {
-  line.listener == bond.slots.0 or line.listener == bond.slots.1
+  listener.slot == bond.slots.0 or listener.slot == bond.slots.1
 }
 
 fn path_of(bond: Bond) -> Text {

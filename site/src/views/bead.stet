@@ -5,16 +5,17 @@ import widgets/toasts
 import ../rules/beads { Bead, Slot }
 import ../rules/pitch { Pitch }
 import ../state/clicks
+import ../state/grips
 import ../state/ground
 import ../state/line
-import ../state/pinboard
+import ../state/listener
 import ../state/mixer
+import ../state/piano
+import ../state/pinboard
 import ./geometry { across, down, on_ground }
 
 const names: List<Text> = ["Pearl", "Amber", "Sky", "Rose", "Lime", "Violet"]
 
-// While Shift is down, the arrow keys hold a bead as a pointer would. No real one has this id.
-const arrow_keys = -1
 const push_cents = 10
 
 pub fn name_of(slot: Slot) -> Text { names[slot] }
@@ -38,13 +39,13 @@ pub fn say_pinned(slot: Slot) {
 // The focus follows the hand, unless that would take another bead from Shift. Scrolling to the bead
 // would move it from under the finger.
 fn focus_on(slot: Slot) {
-  if line.grips.get(arrow_keys) is some(grip) and grip.slot != slot { return }
+  if grips.held_by(:shift) is some(other) and other != slot { return }
   if document.get_element_by_id("bead-{slot}") is some(bead) { bead.focus(prevent_scroll: true) }
 }
 
 // Gives a key to the bead that's held, if there is one.
 pub fn press_held(event: KeyEvent) {
-  slot = line.last_held else return
+  slot = grips.last_held else return
   if press(slot, event) { focus_on(slot) }
 
   // With Ctrl, Space pins nothing, but it would still press the button that has the focus.
@@ -54,7 +55,7 @@ pub fn press_held(event: KeyEvent) {
 // Returns whether the key was one of a bead's.
 fn press(slot: Slot, event: KeyEvent) -> ignorable Bool {
   // While a bead is held, no key reaches another.
-  proved require line.last_held is none or line.last_held == slot
+  proved require grips.last_held is none or grips.last_held == slot
   claim before line.toggle_pin(_) { event.key == "Enter" or event.key == " " }
   claim before line.remove(_) { event.key == "Delete" or event.key == "Backspace" }
   claim before line.hop(hopping, _) {
@@ -89,12 +90,12 @@ fn move(slot: Slot, direction: Int, event: KeyEvent) {
 
 // Takes hold of a bead, and moves the hand a little farther at each press.
 fn push(slot: Slot, direction: Int) {
-  if line.grips.get(arrow_keys)?.slot != slot { line.grab(arrow_keys, slot, 0.0) }
+  if grips.held_by(:shift) != slot { grips.grab(:shift, slot) }
   some(Bead { pitch: at, hold: :held(hand) }) =
     pinboard.board.slots[slot] else panic("a bead that isn't pinned can be held")
   next = (hand + push_cents * direction).clamp(pitch.lowest, pitch.highest)
-  line.pull(arrow_keys, next, down(on_ground(ground.relief, at).y) / 100.0)
-  if next != hand { line.end_wait() }
+  grips.pull(:shift, next, down(on_ground(ground.relief, at).y) / 100.0)
+  if next != hand { piano.end_wait() }
 }
 
 // Beads in unison are piled up so that each can be seen and caught, with the pinned ones beneath.
@@ -113,7 +114,7 @@ pub fn beads_beneath(slot: Slot, bead: Bead) -> Int {
 
 // A bead shudders while it's out of its valley, and more so the higher it is.
 fn shudder_of(slot: Slot, bead: Bead) -> F64 {
-  is_restless = line.listener == slot and not line.landscape.is_valley(bead.pitch)
+  is_restless = listener.slot == slot and not listener.landscape.is_valley(bead.pitch)
   if is_restless { (ground.relief[geometry.x_of(bead.pitch)] * 2.5).round_to(1) } else { 0.0 }
 }
 
@@ -139,7 +140,7 @@ pub view OnRidge(slot: Slot, bead: Bead) {
   fn grab(event: PointerEvent) {
     if event.button != 0 { return }
     linger()
-    line.grab(event.id, slot, event.client_x)
+    grips.grab(:pointer(event.id), slot, event.client_x)
 
     // A browser gives the focus to what a mouse presses, but not to what a finger drags.
     if event.touch { focus_on(slot) }
@@ -149,7 +150,7 @@ pub view OnRidge(slot: Slot, bead: Bead) {
     class="bead slot-{slot}"
     class.pinned={bead.hold == :pinned}
     class.held={bead.hold is :held(_)}
-    class.listener={line.listener == slot}
+    class.listener={listener.slot == slot}
     class.restless={@shudder > 0.0}
     class.humming={mixer.is_humming}
     id="bead-{slot}"
@@ -168,10 +169,10 @@ pub view OnRidge(slot: Slot, bead: Bead) {
     on.pointerdown={grab(event)}
     on.pointermove={}
     on.dblclick={if not clicks.began_on_empty_spot { line.toggle_pin(slot) }}
-    on.focus={line.touch(slot)}
-    on.keydown={if line.last_held is none { press(slot, event) }}
-    on.keyup={if not event.shift { line.let_go(arrow_keys) }}
-    on.blur={if line.grips.get(arrow_keys)?.slot == slot { line.let_go(arrow_keys) }}
+    on.focus={listener.touch(slot)}
+    on.keydown={if grips.last_held is none { press(slot, event) }}
+    on.keyup={if not event.shift { grips.let_go(:shift) }}
+    on.blur={if grips.held_by(:shift) == slot { grips.let_go(:shift) }}
   >
     if @pressed_y is some(y) {
       <span class="footprint" style.top="{down(y - @point.y)}cqh"></span>
@@ -183,7 +184,7 @@ pub view OnRidge(slot: Slot, bead: Bead) {
 }
 
 // The rubber band between a held bead and its hand.
-pub view Tether(grip: line.Grip) {
+pub view Tether(grip: grips.Grip) {
   some(Bead { pitch: at, hold: :held(hand) }) = pinboard.board.slots[grip.slot] else return
   height = grip.height else return
   point = on_ground(ground.relief, at)

@@ -2,7 +2,6 @@
 import ../rules/beads { Slot }
 import ../rules/meetings { Kind, Rung }
 import ../rules/pitch
-import ../state/line
 import ../state/pinboard
 import ../state/timbre
 

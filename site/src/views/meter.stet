@@ -1,7 +1,7 @@
 // The total roughness of all the beads.
 import ../rules/roughness
-import ../state/line
 import ../state/pinboard
+import ../state/rolling
 import ../state/timbre
 
 pub view Meter() {
@@ -9,6 +9,6 @@ pub view Meter() {
 
   <dl>
     <dt>"Total roughness"</dt>
-    <dd class="total" class.rolling={line.is_rolling}>{@total.to_fixed(2)}</dd>
+    <dd class="total" class.rolling={rolling.is_rolling}>{@total.to_fixed(2)}</dd>
   </dl>
 }

@@ -7,7 +7,6 @@ import widgets/toasts
 import ../rules/scale_link
 import ../rules/scene
 import ../state/choice
-import ../state/line
 import ../state/pinboard
 import ../state/timbre
 

@@ -2,7 +2,8 @@
 import ../rules/pitch
 import ../state/clicks
 import ../state/coach
-import ../state/line
+import ../state/grips
+import ../state/listener
 import ../state/pinboard
 import ./arcs { Arcs }
 import ./bead
@@ -19,7 +20,7 @@ fn drop_under(event: PointerEvent) {
   if event.button != 0 { return }
   if clicks.press(event) {
     slot = bead.drop(geometry.pitch_beyond(pitch.lowest, event.x / event.width)) else return
-    line.grab(event.id, slot, event.client_x)
+    grips.grab(:pointer(event.id), slot, event.client_x)
   }
 
   // This keeps either press of a double click from moving the focus off the new bead.
@@ -27,12 +28,13 @@ fn drop_under(event: PointerEvent) {
 }
 
 fn drag(event: PointerEvent) {
-  some(line.Grip { slot, from, client_x, .. }) = line.grips.get(event.id) else return
+  some(grips.Grip { slot, from, client_x: some(client_x), .. }) =
+    grips.all.get(:pointer(event.id)) else return
   hand = geometry.pitch_beyond(from, (event.client_x - client_x) / event.width)
-  line.pull(event.id, hand, (event.y / event.height).clamp(0.0, 1.0))
+  grips.pull(:pointer(event.id), hand, (event.y / event.height).clamp(0.0, 1.0))
   held = pinboard.board.slots[slot] else return
   if held.hold == :pinned and (hand - held.pitch).abs() > clear_pull {
-    line.let_go(event.id)
+    grips.let_go(:pointer(event.id))
     bead.say_pinned(slot)
   }
 }
@@ -40,19 +42,19 @@ fn drag(event: PointerEvent) {
 pub view Stage() {
   <section class="panel frame" aria-label="Pitch line">
     <div
-      class={if line.listener is some(slot) { "stage slot-{slot}" } else { "stage" }}
+      class={if listener.slot is some(slot) { "stage slot-{slot}" } else { "stage" }}
       tabindex="-1"
       on.pointerdown={drop_under(event)}
       on.pointermove={drag(event)}
-      on.pointerup={line.let_go(event.id)}
-      on.pointercancel={line.let_go(event.id)}
+      on.pointerup={grips.let_go(:pointer(event.id))}
+      on.pointercancel={grips.let_go(:pointer(event.id))}
       on.keydown={bead.press_held(event)}
     >
       <terrain.Hills/>
       <terrain.Valleys/>
       <keyboard.Marks/>
       <Arcs/>
-      for pointer, grip in line.grips key pointer { <bead.Tether grip={grip}/> }
+      for holder, grip in grips.all key holder { <bead.Tether grip={grip}/> }
       <div class="beads">
         for slot, found in pinboard.board.slots key slot {
           if found is some(each) { <bead.OnRidge slot={slot} bead={each}/> }
@@ -69,7 +71,7 @@ view Caption() {
   <div class="caption">
     <div>
       <h2>
-        if line.listener is some(slot) {
+        if listener.slot is some(slot) {
           "What " <span class="listener slot-{slot}">{bead.name_of(slot)}</span> " feels"
         } else {
           "What a new bead would feel"

@@ -3,7 +3,7 @@ import ../rules/labels
 import ../rules/pitch
 import ../rules/scale
 import ../state/ground
-import ../state/line
+import ../state/listener
 import ./geometry { across, down, on_ground, x_of }
 
 const strata = 7
@@ -42,7 +42,7 @@ pub view Hills() {
 }
 
 pub view Valleys() {
-  live valleys = scale.playable_valleys(line.landscape)
+  live valleys = scale.playable_valleys(listener.landscape)
   live places = labels.spread(@valleys)
 
   <ol aria-label="Valleys">
@@ -55,7 +55,7 @@ pub view Valleys() {
         style.left="{across(floor.x)}%"
         style.top="{down(floor.y)}%"
       >
-        <span>{pitch.interval_name(at - line.landscape.root)}</span>
+        <span>{pitch.interval_name(at - listener.landscape.root)}</span>
       </li>
     }
   </ol>

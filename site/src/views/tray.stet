@@ -3,9 +3,12 @@ import icons { Icon }
 import ../rules/beads { Bead, Hold, Slot }
 import ../rules/pitch
 import ../state/choice
+import ../state/grips
 import ../state/keys
 import ../state/line
+import ../state/listener
 import ../state/mixer
+import ../state/piano
 import ../state/pinboard
 import ./bead { name_of }
 
@@ -45,10 +48,10 @@ view PianoButton() {
   claim never uses Storage.set
   claim never uses choice.choose
 
-  live is_holding = not line.grips.is_empty()
+  live is_holding = not grips.all.is_empty()
 
   fn press() {
-    line.tune_to_piano()
+    piano.tune()
     mixer.wake()
   }
 
@@ -70,7 +73,7 @@ view Chip(slot: Slot, each: Bead) {
   claim before line.toggle_pin(toggled) { toggled == slot }
   claim before line.remove(removed) { removed == slot }
 
-  <li class="chip slot-{slot}" class.listener={line.listener == slot}>
+  <li class="chip slot-{slot}" class.listener={listener.slot == slot}>
     <div class="reading">
       <strong>{name_of(slot)}</strong>
       <span>{pitch.note_name(each.pitch)}</span>

@@ -19,6 +19,7 @@ import ./state/mixer
 import ./state/piano
 import ./state/rolling
 import ./views/bead
+import ./views/bead_keys
 import ./views/help { Help }
 import ./views/keyboard { Keyboard }
 import ./views/ladder { Ladder }
@@ -65,22 +66,24 @@ claim never uses Board.toggle_pin except [line.toggle_pin]
 claim never uses Board.remove except [line.remove]
 
 // Only a bead's own controls can unpin it or remove it.
-claim never uses line.toggle_pin except [bead.OnRidge, bead.press, tray.PinButton]
-claim never uses line.remove except [bead.press, tray.RemoveButton]
-claim never uses bead.press_held except [stage.Stage, key_down]
+claim never uses line.toggle_pin except [bead.OnRidge, bead_keys.press, tray.PinButton]
+claim never uses line.remove except [bead_keys.press, tray.RemoveButton]
+claim never uses bead_keys.heard_by_bead except [bead.OnRidge]
+claim never uses bead_keys.heard_by_stage except [stage.Stage]
+claim never uses bead_keys.heard_by_page except [key_down]
 
 // Apart from rolling, a bead goes somewhere else only by a drag, by its own keys or by Piano
 // tuning.
-claim never uses Board.place except [Board.follow_hand, bead.press]
+claim never uses Board.place except [Board.follow_hand, bead_keys.press]
 claim never uses Board.pull except [grips.grab, grips.pull]
-claim never uses grips.pull except [stage.drag, bead.press]
+claim never uses grips.pull except [stage.drag, bead_keys.press]
 claim never uses Board.tune_to_piano except [tray.PianoButton]
 
 // Only taking hold of a bead, moving one with the arrows or dropping one cuts the wait short.
 claim never uses piano.end_wait except [
   grips.grab,
   line.hop,
-  bead.push,
+  bead_keys.push,
   line.drop,
   piano.time_the_wait,
 ]
@@ -117,8 +120,7 @@ fn by_letter_or_place(event: KeyEvent) -> KeyEvent {
 }
 
 fn key_down(event: KeyEvent) {
-  // Space pins a held bead even if the focus has been moved off the stage since it was taken.
-  if event.key == " " { bead.press_held(event) }
+  bead_keys.heard_by_page(event)
   if keyboard.key_down(event) or event.repeat { return }
   shortcut = @shortcut_listener.press(by_letter_or_place(event), commands) else return
   match shortcut {

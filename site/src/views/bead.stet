@@ -10,13 +10,11 @@ import ../state/ground
 import ../state/line
 import ../state/listener
 import ../state/mixer
-import ../state/piano
 import ../state/pinboard
+import ./bead_keys
 import ./geometry { across, down, on_ground }
 
 const names: List<Text> = ["Pearl", "Amber", "Sky", "Rose", "Lime", "Violet"]
-
-const push_cents = 10
 
 pub fn name_of(slot: Slot) -> Text { names[slot] }
 
@@ -38,64 +36,9 @@ pub fn say_pinned(slot: Slot) {
 
 // The focus follows the hand, unless that would take another bead from Shift. Scrolling to the bead
 // would move it from under the finger.
-fn focus_on(slot: Slot) {
+pub fn focus_on(slot: Slot) {
   if grips.held_by(:shift) is some(other) and other != slot { return }
   if document.get_element_by_id("bead-{slot}") is some(bead) { bead.focus(prevent_scroll: true) }
-}
-
-// Gives a key to the bead that's held, if there is one.
-pub fn press_held(event: KeyEvent) {
-  slot = grips.last_held else return
-  if press(slot, event) { focus_on(slot) }
-
-  // With Ctrl, Space pins nothing, but it would still press the button that has the focus.
-  if event.key == " " { event.prevent_default() }
-}
-
-// Returns whether the key was one of a bead's.
-fn press(slot: Slot, event: KeyEvent) -> ignorable Bool {
-  // While a bead is held, no key reaches another.
-  proved require grips.last_held is none or grips.last_held == slot
-  claim before line.toggle_pin(_) { event.key == "Enter" or event.key == " " }
-  claim before line.remove(_) { event.key == "Delete" or event.key == "Backspace" }
-  claim before line.hop(hopping, _) {
-    hopping == slot and event.key is "ArrowLeft" | "ArrowDown" | "ArrowRight" | "ArrowUp"
-  }
-
-  if event.ctrl or event.meta or event.alt { return false }
-  match event.key {
-    "ArrowLeft" | "ArrowDown" => move(slot, -1, event)
-    "ArrowRight" | "ArrowUp" => move(slot, 1, event)
-    "Enter" | " " => if not event.repeat { line.toggle_pin(slot) }
-    "Delete" | "Backspace" => if not event.repeat { line.remove(slot) }
-    else => return false
-  }
-
-  // If the key went on, the next bead that's held would get it too.
-  event.stop_propagation()
-  event.prevent_default()
-  mixer.wake()
-  true
-}
-
-fn move(slot: Slot, direction: Int, event: KeyEvent) {
-  if pinboard.board.is_pinned(slot) {
-    if not event.repeat { say_pinned(slot) }
-  } else if event.shift {
-    push(slot, direction)
-  } else {
-    line.hop(slot, direction)
-  }
-}
-
-// Takes hold of a bead, and moves the hand a little farther at each press.
-fn push(slot: Slot, direction: Int) {
-  if grips.held_by(:shift) != slot { grips.grab(:shift, slot) }
-  some(Bead { pitch: at, hold: :held(hand) }) =
-    pinboard.board.slots[slot] else panic("a bead that isn't pinned can be held")
-  next = (hand + push_cents * direction).clamp(pitch.lowest, pitch.highest)
-  grips.pull(:shift, next, down(on_ground(ground.relief, at).y) / 100.0)
-  if next != hand { piano.end_wait() }
 }
 
 // Beads in unison are piled up so that each can be seen and caught, with the pinned ones beneath.
@@ -167,10 +110,12 @@ pub view OnRidge(slot: Slot, bead: Bead) {
     style.--beneath={beads_beneath(slot, bead)}
     style.--shudder="{@shudder}px"
     on.pointerdown={grab(event)}
+    // An element with both handlers captures the pointer as it's pressed, so a click reaches the
+    // bead even if that has ridden away by then. The moves bubble up to the stage, which drags it.
     on.pointermove={}
     on.dblclick={if not clicks.began_on_empty_spot { line.toggle_pin(slot) }}
     on.focus={listener.touch(slot)}
-    on.keydown={if grips.last_held is none { press(slot, event) }}
+    on.keydown={bead_keys.heard_by_bead(slot, event)}
     on.keyup={if not event.shift { grips.let_go(:shift) }}
     on.blur={if grips.held_by(:shift) == slot { grips.let_go(:shift) }}
   >

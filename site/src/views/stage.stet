@@ -7,6 +7,7 @@ import ../state/listener
 import ../state/pinboard
 import ./arcs { Arcs }
 import ./bead
+import ./bead_keys
 import ./geometry
 import ./keyboard
 import ./meter { Meter }
@@ -48,7 +49,7 @@ pub view Stage() {
       on.pointermove={drag(event)}
       on.pointerup={grips.let_go(:pointer(event.id))}
       on.pointercancel={grips.let_go(:pointer(event.id))}
-      on.keydown={bead.press_held(event)}
+      on.keydown={bead_keys.heard_by_stage(event)}
     >
       <terrain.Hills/>
       <terrain.Valleys/>

@@ -165,7 +165,7 @@ under "Where those stop".
 
 - The file that holds a thing can still change it unchecked, so read any change to these files in state/:
   pinboard.stet for the beads, piano.stet for the wait, timbre.stet for the voice and Yours, choice.stet for
-  the choice of scale, and keys.stet for Latest capture. A function that's added to timbre.stet could wipe
+  the choice of scale, and latest.stet for Latest capture. A function that's added to timbre.stet could wipe
   Yours, and Piano tuning could call it.
 - The same goes for the shelf, in state/library.stet. A task that's added there, or a change to its `write`
   or `remove`, isn't checked.

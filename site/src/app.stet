@@ -11,7 +11,7 @@ import ./sound/speaker { Speaker, WebAudio }
 import ./state/arrival
 import ./state/choice
 import ./state/grips
-import ./state/keys
+import ./state/latest
 import ./state/library
 import ./state/line
 import ./state/memory
@@ -36,8 +36,8 @@ const config = site.Config { base: "./" }
 
 // Nothing but a capture can replace the latest capture. Files, such as the shelf's, are kept apart,
 // and package.stet says who may write those.
-claim never uses Storage.set except [keys.keep, memory.save, Storage.set_file]
-claim never uses keys.keep except [keys.capture]
+claim never uses Storage.set except [latest.replace_with, memory.save, Storage.set_file]
+claim never uses latest.replace_with except [latest.capture]
 
 // A scale leaves the shelf only once the player has said yes.
 claim before library.remove(_) { dialog.confirm returned true }
@@ -47,10 +47,10 @@ claim before choice.leave(id) {
   library.remove(id) called or library.has_gone(id) returned true
 }
 
-claim never uses choice.choose except [choice.leave, keys.capture, scales.ChooseButton]
+claim never uses choice.choose except [choice.leave, latest.capture, scales.ChooseButton]
 
 // Only the player captures, with the button or with the shortcut.
-claim never uses keys.capture except [keyboard.CaptureButton, capture_by_shortcut]
+claim never uses latest.capture except [keyboard.CaptureButton, capture_by_shortcut]
 
 claim before capture_by_shortcut() { shortcuts.Listener.press<Shortcut> returned some(:capture) }
 

@@ -3,13 +3,13 @@ import ../rules/choices { Source }
 import ../rules/names { Name }
 import ../rules/shelf { Named }
 import ./arrival
-import ./keys
+import ./latest
 import ./library
 
 pub var current = arrival.first_choice()
 
 pub live chosen: Named? = match @current.source {
-  :latest => keys.captured.map(scale => Named { name: Name(scale.voice.name()), scale })
+  :latest => latest.captured.map(scale => Named { name: Name(scale.voice.name()), scale })
   :kept(id) => library.find(id).map(entry => Named { name: entry.name, scale: entry.scale })
   :linked => @current.linked
 }

@@ -1,7 +1,7 @@
 // Suggests the next thing to try, until everything has been tried once.
 import ../rules/voice { Voice }
 import ./grips
-import ./keys
+import ./latest
 import ./line
 import ./pinboard
 import ./timbre
@@ -23,7 +23,7 @@ fn is_being_done(lesson: Lesson) -> Bool {
     :drag => grips.has_dragged or line.has_hopped
     :drop => pinboard.board.slots.count(bead => bead is not none) > 2
     :reshape => timbre.voice != Voice.of(:strings)
-    :capture => keys.captured is not none
+    :capture => latest.captured is not none
   }
 }
 

@@ -5,6 +5,7 @@ import ../rules/pitch { Pitch }
 import ../rules/scale { Scale }
 import ../state/choice
 import ../state/keys
+import ../state/latest
 import ../state/mixer
 import ./geometry { across, x_of }
 import ./scales
@@ -58,7 +59,7 @@ pub fn key_up(event: KeyEvent) {
 }
 
 pub fn capture() {
-  if keys.capture() {
+  if latest.capture() {
     play_through()
   } else {
     toasts.show("There are no valleys to capture. Pin a bead, and it will make some.")

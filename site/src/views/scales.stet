@@ -6,6 +6,7 @@ import ../rules/choices { Source }
 import ../rules/shelf { Entry }
 import ../state/choice
 import ../state/keys
+import ../state/latest
 import ../state/library
 import ./export { ExportButton }
 import ./rename { RenameDialog }
@@ -48,7 +49,7 @@ pub view ScaleList() {
     if choice.current.linked is some(linked) {
       <li><ChooseButton source={:linked} name={linked.name}/></li>
     }
-    if keys.captured is not none {
+    if latest.captured is not none {
       <li><ChooseButton source={:latest} name="Latest capture"/></li>
     }
     for entry in library.entries {

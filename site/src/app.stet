@@ -23,7 +23,7 @@ import ./views/bead_keys
 import ./views/help { Help }
 import ./views/keyboard { Keyboard }
 import ./views/ladder { Ladder }
-import ./views/share { ShareButton }
+import ./views/share { BeadsLinkButton }
 import ./views/sound_button { SoundButton }
 import ./views/stage { Stage }
 import ./views/tray
@@ -160,7 +160,7 @@ view Masthead() {
       <button class="ghost" on.click={@shows_help = true}>
         <Icon name={icons.circle_help}/>"Help"
       </button>
-      <ShareButton/>
+      <BeadsLinkButton/>
       <SoundButton/>
     </div>
   </header>

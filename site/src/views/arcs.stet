@@ -1,21 +1,23 @@
 // An arc between each two beads. It's calm where they're in each other's valley, and jagged where
 // they're rough.
 import math { pi }
+import ../rules/arc_labels { Area }
 import ../rules/bonds { Bond }
 import ../rules/pitch
-import ../rules/spots { Area }
 import ../state/ground
 import ../state/listener
 import ../state/pinboard
 import ../state/timbre
 import ./bead
 import ./geometry { Point, on_ground }
-import ./sky
+import ./label_room
 
 // In pixels, as bead.css and terrain.css draw them.
 const glass_size = 32
 const pile_step = 26
 const valleys_band = 54
+
+live room = label_room.measured
 
 pub view Arcs() {
   live all = bonds.among(pinboard.board, timbre.curve).filter(bond => bond.interval() > 0)
@@ -47,12 +49,12 @@ pub view Arcs() {
       {pitch.interval_name(bond.interval())}
     </span>
   }
-  <span class="widest" aria-hidden="true" on.mount={sky.keep_measuring()}></span>
+  <span class="widest" aria-hidden="true" on.mount={label_room.keep_measuring()}></span>
 }
 
 fn place_labels(labeled: [Bond]) -> List<Area?> {
-  within = Area { left: 0, top: 0, width: sky.room.width, height: sky.room.height - valleys_band }
-  spots.share_out(labeled.map(spots_along), within, sky.room.caption + bead_areas())
+  within = Area { left: 0, top: 0, width: @room.width, height: @room.height - valleys_band }
+  arc_labels.share_out(labeled.map(spots_along), within, @room.caption + bead_areas())
 }
 
 // A label would like the top of its arc, and then each spot farther down either side.
@@ -60,7 +62,7 @@ fn spots_along(bond: Bond) -> List<Area> {
   List.filled_by(49, index => {
     step = if index % 2 == 0 { index / 2 } else { -(index + 1) / 2 }
     (x, y) = in_pixels(along(bond, 0.5 + F64(step) / 50.0))
-    Area.around(x, y, sky.room.widest_label.width, sky.room.widest_label.height)
+    Area.around(x, y, @room.widest_label.width, @room.widest_label.height)
   })
 }
 
@@ -79,7 +81,7 @@ fn bead_areas() -> List<Area> {
 }
 
 fn in_pixels(point: Point) -> (Int, Int) {
-  (point.x * sky.room.width / geometry.width, point.y * sky.room.height / geometry.height)
+  (point.x * @room.width / geometry.width, point.y * @room.height / geometry.height)
 }
 
 // Fifteen labels would be too many, so only the listener's bonds get one.

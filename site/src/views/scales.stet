@@ -10,7 +10,7 @@ import ../state/latest
 import ../state/library
 import ./export { ExportButton }
 import ./rename { RenameDialog }
-import ./share { SendButton }
+import ./share { ScaleLinkButton }
 
 fn keep() {
   match library.keep(choice.chosen else return) {
@@ -27,7 +27,7 @@ pub view Actions() {
     <button class="ghost small" disabled={@is_empty or library.is_loading} on.click={keep()}>
       <Icon name={icons.bookmark_plus}/>"Keep"
     </button>
-    <SendButton/>
+    <ScaleLinkButton/>
     <ExportButton/>
   </div>
 }

@@ -10,7 +10,7 @@ import ../state/choice
 import ../state/pinboard
 import ../state/timbre
 
-action copy_link() {
+action copy_beads_link() {
   skip if running
 
   router.replace(
@@ -23,11 +23,11 @@ action copy_link() {
   }
 }
 
-pub view ShareButton() {
-  <button class="ghost" on.click={copy_link()}><Icon name={icons.link}/>"Copy link"</button>
+pub view BeadsLinkButton() {
+  <button class="ghost" on.click={copy_beads_link()}><Icon name={icons.link}/>"Copy link"</button>
 }
 
-pub view SendButton() {
+pub view ScaleLinkButton() {
   // A scale's link never stays in the address bar, so one that can't be copied is shown.
   var uncopied: Text? = none
 

@@ -1,7 +1,7 @@
 // The hills, the labels on their valleys, and the ruler of piano notes below them.
-import ../rules/labels
 import ../rules/pitch
 import ../rules/scale
+import ../rules/valley_labels
 import ../state/ground
 import ../state/listener
 import ./geometry { across, down, on_ground, x_of }
@@ -43,7 +43,7 @@ pub view Hills() {
 
 pub view Valleys() {
   live valleys = scale.playable_valleys(listener.landscape)
-  live places = labels.spread(@valleys)
+  live places = valley_labels.spread(@valleys)
 
   <ol aria-label="Valleys">
     for index, at in @valleys key index {

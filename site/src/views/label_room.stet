@@ -1,7 +1,7 @@
 // Measures the room that the arcs' labels have, which depends on the screen, the font and the hint.
 import browser
 import page
-import ../rules/spots { Area }
+import ../rules/arc_labels { Area }
 
 // In pixels, from the stage's top left corner. These first figures last until the page is drawn.
 pub data Room {
@@ -11,7 +11,7 @@ pub data Room {
   widest_label: Area = Area { left: 0, top: 0, width: 60, height: 26 },
 }
 
-pub var room = Room {}
+pub var measured = Room {}
 
 const parts = [".stage", ".caption > div", ".caption > dl", ".widest"]
 
@@ -37,7 +37,7 @@ fn measure() -> Room? {
 }
 
 pub fn keep_measuring() {
-  observer = ResizeObserver(_ => @room = measure() else @room)
+  observer = ResizeObserver(_ => @measured = measure() else @measured)
   for selector in parts {
     if document.query_selector(selector) is some(part) { observer.observe(part) }
   }

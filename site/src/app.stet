@@ -8,6 +8,7 @@ import widgets/tooltips
 import ./rules/board { Board }
 import ./rules/voices { Voices }
 import ./sound/speaker { Speaker, WebAudio }
+import ./state/address  // Only its tasks are needed.
 import ./state/arrival
 import ./state/choice
 import ./state/grips

@@ -1,5 +1,4 @@
-// What the page opens with. At the address where this tab left its work, or at a scale's link,
-// that's the work. Anywhere else it's what the link says, or the opening scene.
+// How the page came to be opened, and so what it opens with.
 import browser
 import json { Json }
 import router
@@ -7,11 +6,12 @@ import ../rules/beads { Bead, Slots }
 import ../rules/board { Board }
 import ../rules/choices { Choice }
 import ../rules/scale_link
-import ../rules/scene
 import ../rules/voice { Voice }
+import ./beads_link
 
 pub const work_key = "work"
 
+// What memory.stet saves for this tab, with the address that it was at.
 pub data Work {
   address: Text,
   slots: Slots,
@@ -22,24 +22,52 @@ pub data Work {
 
 pub Work is Json { is_saved = true }
 
+// If the work isn't restored, the beads and the voice are the address's, or else the opening ones.
+// Opening a link takes away the last link's scale, and a scale's link puts its own in that place.
+table Arrival | restores_work: Bool | opens_link: Bool {
+  scale_link  | true                | true
+  reload      | true                | false
+  history     | false               | false
+  beads_link  | false               | true
+  plain       | false               | false
+}
+
 live query: Text = router.url.cut('#').0.cut('?').1 else ""
 pub live is_scale_link = scale_link.is_meant(@query)
-pub live is_scene_link = router.query("beads") is not none or router.query("voice") is not none
 
+fn arrival(left: Work) -> Arrival {
+  // This comes first, so it counts as a scale's link even if it names beads too.
+  if @is_scale_link { return :scale_link }
+
+  // address.stet sees to it that the work's address isn't a link that would show something else.
+  if left.address == router.url { return :reload }
+
+  // Back or Forward has loaded another address anew. A page that they only wake doesn't arrive at
+  // all, and catches up in memory.stet.
+  if came_by_history() { return :history }
+  if beads_link.is_meant { :beads_link } else { :plain }
+}
+
+fn came_by_history() -> Bool {
+  entry = window.performance.get_entries_by_type("navigation").first() else return false
+  entry.as<PerformanceNavigationTiming>()?.type == :back_forward
+}
+
+// A new tab has none.
 fn saved_work() -> Work? { json.try_decode<Work>(try Storage.get(:session, work_key)) }
 
-fn work_left_here() -> Work? {
+fn restored_work() -> Work? {
   work = try saved_work()
-  if work.address == router.url or @is_scale_link { work } else { none }
+  if arrival(work).restores_work { work } else { none }
 }
 
 pub fn first_board() -> Board {
-  if work_left_here() is some(work) { return Board.restored(work.slots) }
-  linked_board() else opening_board()
+  if restored_work() is some(work) { return Board.restored(work.slots) }
+  beads_link.read_board() else opening_board()
 }
 
 pub fn first_voice() -> Voice {
-  work_left_here()?.voice else linked_voice() else Voice.of(:strings)
+  restored_work()?.voice else beads_link.read_voice() else Voice.of(:strings)
 }
 
 // This stays with the tab, whatever links it opens.
@@ -50,21 +78,10 @@ pub fn last_choice() -> Choice? { saved_work()?.choice }
 pub fn last_address() -> Text? { saved_work()?.address }
 
 pub fn first_choice() -> Choice {
-  last = last_choice() else Choice {}
-  if @is_scale_link { return last.after_link(scale_link.read(@query)) }
-  if last.linked is none or not @is_scene_link or work_left_here() is not none { return last }
-  if came_by_history() { last } else { last.after_link(none) }
+  offered = scale_link.read(@query)
+  work = saved_work() else return Choice {}.after_link(offered)
+  if arrival(work).opens_link { work.choice.after_link(offered) } else { work.choice }
 }
-
-// Back and Forward may load a page anew, but that isn't opening its link.
-fn came_by_history() -> Bool {
-  entry = window.performance.get_entries_by_type("navigation").first() else return false
-  entry.as<PerformanceNavigationTiming>()?.type == :back_forward
-}
-
-fn linked_board() -> Board? { scene.read_beads(try router.query("beads")) }
-
-fn linked_voice() -> Voice? { scene.read_voice(try router.query("voice")) }
 
 // The second bead starts on a hill, so the first thing that anyone sees is it rolling to a fifth.
 fn opening_board() -> Board {

@@ -7,9 +7,7 @@ import ./choice
 import ./pinboard
 import ./timbre
 
-const changed_mark = "changed"
-
-live scene = (pinboard.board.slots, timbre.voice)
+pub live scene = (pinboard.board.slots, timbre.voice)
 
 var has_failed = false
 
@@ -41,31 +39,4 @@ task keep_saving {
     timbre.recall_yours()
     if not @has_failed { choice.recall() }
   }
-}
-
-// Opening the address that's already there is just a reload. So once the scene has moved on from a
-// link, the address is marked, and opening that link again shows the link.
-task mark_link {
-  run while arrival.is_scene_link and router.fragment() != changed_mark
-  restart on router.url
-
-  linked = @scene
-  await until @scene != linked
-  router.replace("#{changed_mark}")
-}
-
-// Once a scale's link has been read, the address goes back to where the tab left its work. So a
-// reload keeps the choice that's been made since, and opening the link again chooses its scale.
-task leave_scale_link {
-  run while arrival.is_scale_link
-
-  if choice.current.linked is some(linked) {
-    toasts.show("The keys now play “{linked.name}”, from this link.")
-  } else {
-    toasts.show("This scale link is damaged, so it offers no scale.", kind: :error, duration: 0s)
-  }
-
-  left = arrival.last_address() else router.url.cut('?').0
-  marked = if left.has('?') { "{left.cut('#').0}#{changed_mark}" } else { left }
-  router.replace(Href.on_this_site(marked) else "?")
 }

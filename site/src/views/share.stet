@@ -5,7 +5,7 @@ import router
 import widgets/dialog
 import widgets/toasts
 import ../rules/scale_link
-import ../rules/scene
+import ../state/beads_link
 import ../state/choice
 import ../state/pinboard
 import ../state/timbre
@@ -13,9 +13,7 @@ import ../state/timbre
 action copy_beads_link() {
   skip if running
 
-  router.replace(
-    "?beads={scene.write_beads(pinboard.board)}&voice={scene.write_voice(timbre.voice)}"
-  )
+  router.replace(beads_link.write(pinboard.board, timbre.voice))
   if await Clipboard.write(window.location.href) {
     toasts.show("Copied a link to these beads and this voice.", kind: :success)
   } else {

@@ -1,5 +1,8 @@
 // Writes beads, notes and voices as short texts that fit in a link, and reads them back. Anyone can
 // edit a link, so reading gives none for a text that's wrong in any way.
+//
+// Don't change how notes or voices are written, even to a spelling that reads back the same. The
+// shelf's saved ids are made of it (shelf.id_of), so a kept scale could then be kept a second time.
 import ./beads { Bead }
 import ./board { Board }
 import ./pitch { Pitch }

@@ -41,3 +41,9 @@ test "scales have the same id only if they have the same notes, root and voice" 
 
 // A scale that was kept under another id could be kept a second time.
 expect id_of(single(-5)) == "-5~0~gong"
+
+test "an id spells several notes and a reshaped voice as the saved ones do" {
+  spelled = "bell_1260_80.0_x85.-20_35.0_75.0_40.0_45.0_x40.0_25.0"
+  reshaped = scene.read_voice(spelled) else panic("it's a voice")
+  expect Scale.of([-5, 702], 3, reshaped).map(id_of) == "-5_702~3~{spelled}"
+}

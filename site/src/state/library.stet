@@ -4,8 +4,10 @@ import storage
 import ../rules/names { Name }
 import ../rules/shelf { Entry, Kept, Named }
 
+const records_name = "shelf"
+
 // The usual notice can be dismissed, and then says nothing of the next change that isn't saved.
-live saved = storage.records<Kept>("shelf", shows_notice: false)
+live saved = storage.records<Kept>(records_name, shows_notice: false)
 
 pub live entries = shelf.listed(@saved.all)
 pub live is_loading = @saved.is_loading
@@ -16,9 +18,10 @@ pub live is_read = not @saved.is_loading and not @saved.is_unavailable
 
 pub fn find(id: Str) -> Entry? { @entries.first_where(entry => entry.id == id) }
 
-// A page that Back has just woken still lists the shelf as it was, so this asks the disk.
+// A page that Back has just woken still lists the shelf as it was, so this asks the disk. There,
+// storage.records keeps each record in a file that's named "NAME/KEY" (stet doc storage.records).
 pub fn has_gone(id: Str) -> Bool {
-  await Storage.get_file("shelf/{id}") is :missing or @saved.unreadable.has(id)
+  await Storage.get_file("{records_name}/{id}") is :missing or @saved.unreadable.has(id)
 }
 
 pub type Keeping = added(Name) | already_there(Name) | unread

@@ -2,6 +2,9 @@ import test_tabs { BrowserTab, css, open_blank_tab, wait }
 import ./sound/speaker { Speaker }
 import ./sound/synth { Tone }
 
+// The whole page fits on this, so that two fingers can reach any two controls.
+pub const tall_phone = (390, 1800)
+
 // Opens the page, and waits for its beads to roll into their valleys. Every frame has to be
 // painted, so a low frame rate keeps a test quick.
 pub fn open_at_rest(

@@ -2,16 +2,13 @@
 import test_tabs { BrowserTab, css, open_tab, wait }
 import ./helpers {
   Ear, grab, mute, notes_played, open_at_rest, pitch_of, pitches_heard, point_at, scales_listed,
-  valleys,
+  tall_phone, valleys,
 }
 import ./sound/speaker { Speaker }
 
 with test_tabs, Speaker = Ear {}
 
 const major_chord = "/?beads=p0_386_702&voice=strings"
-
-// The whole page fits on this, so that two fingers can reach any two controls.
-const tall_phone = (390, 1800)
 
 fn pitches(tab: BrowserTab) -> List<Int> {
   tab.texts(css(".reading strong")).map(name => pitch_of(tab, name))

@@ -5,11 +5,11 @@ import widgets/toasts
 import ../rules/choices { Source }
 import ../rules/shelf { Entry }
 import ../state/choice
-import ../state/keys
 import ../state/latest
 import ../state/library
 import ./export { ExportButton }
 import ./rename { RenameDialog }
+import ./second_finger
 import ./share { ScaleLinkButton }
 
 fn keep() {
@@ -94,8 +94,7 @@ view ChooseButton(source: Source, name: Str) {
     aria-pressed={choice.current.source == source}
     data-allow-double-press=""
     on.click={choice.choose(source)}
-    // A browser may send no click while another finger is holding a key.
-    on.pointerup={if event.touch and keys.is_pointed_at { choice.choose(source) }}
+    on.pointerup={if second_finger.chooses_on_lifting(event) { choice.choose(source) }}
   >
     <span class="name">{name}</span>
     if source == :linked { <span class="badge">"from a link"</span> }

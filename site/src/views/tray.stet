@@ -4,13 +4,13 @@ import ../rules/beads { Bead, Hold, Slot }
 import ../rules/pitch
 import ../state/choice
 import ../state/grips
-import ../state/keys
 import ../state/line
 import ../state/listener
 import ../state/mixer
 import ../state/piano
 import ../state/pinboard
 import ./bead { name_of }
+import ./second_finger
 
 // A bead that lands this near to another might just roll in with it, which makes no new note.
 const elbow_room = 130
@@ -48,8 +48,6 @@ view PianoButton() {
   claim never uses Storage.set
   claim never uses choice.choose
 
-  live is_holding = not grips.all.is_empty()
-
   fn press() {
     piano.tune()
     mixer.wake()
@@ -59,11 +57,9 @@ view PianoButton() {
     class="piano"
     disabled={line.is_empty}
     on.click={press()}
-    // A browser may send no click while another finger is down. If it does, twice is as good as
-    // once.
-    on.pointerdown={if event.touch and (@is_holding or keys.is_pointed_at) { press() }}
+    on.pointerdown={if second_finger.tunes_on_landing(event) { press() }}
     // Shift only holds a bead for as long as that has the focus.
-    on.mousedown={if @is_holding { event.prevent_default() }}
+    on.mousedown={if not grips.all.is_empty() { event.prevent_default() }}
   >
     <Icon name={icons.piano}/>"Piano tuning"
   </button>
@@ -83,10 +79,6 @@ view Chip(slot: Slot, each: Bead) {
   </li>
 }
 
-// A browser may send no click while another finger is down. So a finger pins a held bead as it
-// lands on the button, and the click is passed over if one does come.
-var just_pinned: Slot? = none
-
 // Each button is a view of its own, so that the claims in app.stet can name it.
 view PinButton(slot: Slot, hold: Hold) {
   is_pinned = hold == :pinned
@@ -96,15 +88,8 @@ view PinButton(slot: Slot, hold: Hold) {
     aria-label="Pin {name_of(slot)}"
     aria-pressed={is_pinned}
     data-tip={if is_pinned { "Unpin" } else { "Pin" }}
-    on.pointerdown={
-      @just_pinned = if event.touch and hold is :held(_) { slot } else { none }
-      if @just_pinned == slot { line.toggle_pin(slot) }
-    }
-    on.click={
-      is_from_keyboard = event.click_count == 0
-      if is_from_keyboard or @just_pinned != slot { line.toggle_pin(slot) }
-      @just_pinned = none
-    }
+    on.pointerdown={if second_finger.pins_on_landing(slot, hold, event) { line.toggle_pin(slot) }}
+    on.click={if second_finger.pin_click_counts(slot, event) { line.toggle_pin(slot) }}
   >
     <Icon name={icons.pin}/>
   </button>

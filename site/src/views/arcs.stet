@@ -11,11 +11,10 @@ import ../state/timbre
 import ./bead
 import ./geometry { Point, on_ground }
 import ./label_room
+import ./terrain
 
-// In pixels, as bead.css and terrain.css draw them.
-const glass_size = 32
-const pile_step = 26
-const valleys_band = 54
+// An arc is cut into this many steps, and a label may sit between any two.
+const arc_steps = 50
 
 live room = label_room.measured
 
@@ -53,15 +52,15 @@ pub view Arcs() {
 }
 
 fn place_labels(labeled: [Bond]) -> List<Area?> {
-  within = Area { left: 0, top: 0, width: @room.width, height: @room.height - valleys_band }
+  within = Area { left: 0, top: 0, width: @room.width, height: @room.height - terrain.label_band }
   arc_labels.share_out(labeled.map(spots_along), within, @room.caption + bead_areas())
 }
 
 // A label would like the top of its arc, and then each spot farther down either side.
 fn spots_along(bond: Bond) -> List<Area> {
-  List.filled_by(49, index => {
+  List.filled_by(arc_steps - 1, index => {
     step = if index % 2 == 0 { index / 2 } else { -(index + 1) / 2 }
-    (x, y) = in_pixels(along(bond, 0.5 + F64(step) / 50.0))
+    (x, y) = in_pixels(along(bond, 0.5 + F64(step) / F64(arc_steps)))
     Area.around(x, y, @room.widest_label.width, @room.widest_label.height)
   })
 }
@@ -72,9 +71,7 @@ fn bead_areas() -> List<Area> {
   for slot, found in pinboard.board.slots {
     each = found else continue
     (x, y) = in_pixels(on_ground(ground.relief, each.pitch))
-    areas.push(
-      Area.around(x, y - bead.beads_beneath(slot, each) * pile_step, glass_size, glass_size)
-    )
+    areas.push(Area.around(x, y - bead.lift_of(slot, each), bead.widest_glass, bead.widest_glass))
   }
 
   areas

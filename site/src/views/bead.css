@@ -6,7 +6,7 @@
   place-items: center;
   width: 46px;
   height: 46px;
-  translate: -50% calc(-50% - var(--beneath) * 26px);
+  translate: -50% calc(-50% - var(--lift));
   transition: translate 0.15s;
   border-radius: 50%;
   cursor: grab;
@@ -28,8 +28,8 @@
 .glass {
   display: grid;
   place-items: center;
-  width: 28px;
-  height: 28px;
+  width: var(--size);
+  height: var(--size);
   border-radius: 50%;
   background: radial-gradient(circle at 35% 30%, #fff, var(--bead) 45%, color-mix(in oklab, var(--bead), #000 35%));
   box-shadow: 0 0 22px 2px color-mix(in srgb, var(--bead) 55%, transparent);
@@ -40,7 +40,7 @@
 .bead.listener { z-index: 3 }
 .bead.listener .glass { outline: 1.5px solid var(--bead); outline-offset: 4px }
 .bead.held { cursor: grabbing }
-.bead.held .glass { scale: 1.15 }
+.bead.held .glass { scale: var(--swollen) }
 
 .tether {
   position: absolute;

@@ -16,6 +16,12 @@ import ./geometry { across, down, on_ground }
 
 const names: List<Text> = ["Pearl", "Amber", "Sky", "Rose", "Lime", "Violet"]
 
+// bead.css is given these sizes, which are in pixels. A held bead's glass swells.
+const pile_step = 26
+const glass_size = 28
+const swollen_percent = 115
+pub const widest_glass = glass_size * swollen_percent / 100
+
 pub fn name_of(slot: Slot) -> Text { names[slot] }
 
 // Drops a bead and gives it the focus, or else says why it can't.
@@ -42,7 +48,8 @@ pub fn focus_on(slot: Slot) {
 }
 
 // Beads in unison are piled up so that each can be seen and caught, with the pinned ones beneath.
-pub fn beads_beneath(slot: Slot, bead: Bead) -> Int {
+// This is how many pixels above the ground that puts one.
+pub fn lift_of(slot: Slot, bead: Bead) -> Int {
   var count = 0
   for other_slot, found in pinboard.board.slots {
     if found is some(other)
@@ -52,7 +59,7 @@ pub fn beads_beneath(slot: Slot, bead: Bead) -> Int {
     }
   }
 
-  count
+  count * pile_step
 }
 
 // A bead shudders while it's out of its valley, and more so the higher it is.
@@ -107,7 +114,7 @@ pub view OnRidge(slot: Slot, bead: Bead) {
     aria-readonly={bead.hold == :pinned}
     style.left="{across(@point.x)}%"
     style.top="{down(@point.y)}%"
-    style.--beneath={beads_beneath(slot, bead)}
+    style.--lift="{lift_of(slot, bead)}px"
     style.--shudder="{@shudder}px"
     on.pointerdown={grab(event)}
     // An element with both handlers captures the pointer as it's pressed, so a click reaches the
@@ -122,7 +129,7 @@ pub view OnRidge(slot: Slot, bead: Bead) {
     if @pressed_y is some(y) {
       <span class="footprint" style.top="{down(y - @point.y)}cqh"></span>
     }
-    <span class="glass">
+    <span class="glass" style.--size="{glass_size}px" style.--swollen="{swollen_percent}%">
       if bead.hold == :pinned { <Icon name={icons.pin}/> }
     </span>
   </div>

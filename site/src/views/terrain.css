@@ -48,7 +48,7 @@ line, path { vector-effect: non-scaling-stroke }
    nudged apart. A pixel is six cents on a stage of 300px, and a wider one only parts them more. On a
    narrower one, the labels and their nudges shrink with it. */
 @media (width < 700px), (height < 500px) {
-  .valley, .valley:nth-child(even) { bottom: 54px }
+  .valley, .valley:nth-child(even) { bottom: var(--label-band) }
 
   /* The line bends to reach its label. */
   .valley::after {

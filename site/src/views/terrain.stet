@@ -8,6 +8,10 @@ import ./geometry { across, down, on_ground, x_of }
 
 const strata = 7
 
+// How many pixels at the foot of the stage are for the valleys' labels, which hang there on a
+// phone.
+pub const label_band = 54
+
 pub view Hills() {
   live ridge = geometry.ridge(ground.relief)
 
@@ -45,7 +49,7 @@ pub view Valleys() {
   live valleys = scale.playable_valleys(listener.landscape)
   live places = valley_labels.spread(@valleys)
 
-  <ol aria-label="Valleys">
+  <ol aria-label="Valleys" style.--label-band="{label_band}px">
     for index, at in @valleys key index {
       floor = on_ground(ground.relief, at)
       <li

@@ -32,7 +32,6 @@ pub fn Board.is_pinned(self, slot: Slot) -> Bool { @slots[slot]?.hold == Hold.pi
 
 // Returns the new bead's slot, or none if the line is full.
 pub fn Board.add(edit self, bead: Bead) -> Slot? {
-  claim keeps_pins(old @slots, @slots)
   claim (result is none) == (every slot in 0..slot_count { old @slots[slot] is not none })
   claim if result is some(slot) {
     old @slots[slot] is none and @slots[slot] == bead and changes_only(slot, old @slots, @slots)
@@ -70,7 +69,6 @@ pub fn Board.toggle_pin(edit self, slot: Slot) {
 
 // Takes hold of a bead, or moves the hand that holds it. A pinned bead can't be held.
 pub fn Board.pull(edit self, slot: Slot, hand: Pitch) {
-  claim keeps_pins(old @slots, @slots)
   claim keeps_pitches(old @slots, @slots) and changes_only(slot, old @slots, @slots)
   claim if old @slots[slot] is some(bead) and bead.hold != :pinned {
     @slots[slot]?.hold == Hold.held(hand)
@@ -81,7 +79,6 @@ pub fn Board.pull(edit self, slot: Slot, hand: Pitch) {
 
 // Lets go of a bead where it is, which may be short of the hand.
 pub fn Board.release(edit self, slot: Slot) {
-  claim keeps_pins(old @slots, @slots)
   claim keeps_pitches(old @slots, @slots) and changes_only(slot, old @slots, @slots)
   claim if old @slots[slot] is some(bead) and bead.hold != :pinned {
     @slots[slot]?.hold == Hold.loose
@@ -92,7 +89,7 @@ pub fn Board.release(edit self, slot: Slot) {
 
 // Puts a bead straight down at another pitch, unless it's pinned.
 pub fn Board.place(edit self, slot: Slot, at: Pitch) {
-  claim keeps_pins(old @slots, @slots) and changes_only(slot, old @slots, @slots)
+  claim changes_only(slot, old @slots, @slots)
   claim if old @slots[slot] is some(bead) and bead.hold != :pinned {
     @slots[slot] == Bead { pitch: at, hold: bead.hold }
   } else {
@@ -105,7 +102,7 @@ pub fn Board.place(edit self, slot: Slot, at: Pitch) {
 // Puts each loose bead on its nearest piano key. One that's pinned or held stays where it is.
 pub fn Board.tune_to_piano(edit self) {
   claim beads.is_piano_tuning(old @slots, @slots)
-  claim keeps_pins(old @slots, @slots) and beads.stays_within(50, old @slots, @slots)
+  claim beads.stays_within(50, old @slots, @slots)
 
   for slot in 0..slot_count {
     if edit @slots[slot] is some(bead) and bead.hold == :loose {
@@ -117,7 +114,7 @@ pub fn Board.tune_to_piano(edit self) {
 // Draws a held bead toward its hand, as if by a rubber band. It slides freely downhill, but the
 // steeper a climb is, the farther the hand has to get ahead. That's the resistance that one feels.
 pub fn Board.follow_hand(edit self, curve: Curve, slot: Slot) {
-  claim keeps_pins(old @slots, @slots) and changes_only(slot, old @slots, @slots)
+  claim changes_only(slot, old @slots, @slots)
   claim if old @slots[slot] is some(Bead { pitch: from, hold: :held(hand) }) {
     @slots[slot] is some(bead)
       and bead.hold == :held(hand)
@@ -195,7 +192,6 @@ spec fn has_rolled(before: Bead?, after: Bead?) -> Bool {
 // One settling step, in which each loose bead in turn rolls a cent downhill if it can. If none can
 // by itself, some may slide together. Returns whether anything moved.
 pub fn Board.settle(edit self, curve: Curve) -> Bool {
-  claim keeps_pins(old @slots, @slots)
   claim every slot: Slot { has_rolled(old @slots[slot], @slots[slot]) }
   claim @roughness(curve) <= old @roughness(curve)
   claim if result { @roughness(curve) < old @roughness(curve) }

@@ -1,5 +1,7 @@
 import test_tabs { css, open_tab, wait }
-import ./helpers { Ear, open_at_rest, pitch_of, pitches_heard, valleys }
+import ./helpers {
+  Ear, beads_shown, grab, keys_heard, open_at_rest, pitch_of, pitches_heard, point_at, valleys,
+}
 
 with test_tabs, Speaker = Ear {}
 
@@ -9,6 +11,23 @@ test "the page opens with a bead that rolls down to a pure fifth" {
   wait(2s)
   expect (pitch_of(tab, "Pearl"), pitch_of(tab, "Amber")) == (0, 702)
   expect valleys(tab) == "1:1 7:6 6:5 5:4 4:3 7:5 3:2 5:3 7:4 2:1 7:3 5:2"
+}
+
+test "the example in README.md runs as shown" {
+  set_time_limit(120s)
+  tab = open_at_rest()
+  expect beads_shown(tab) == "Pearl p0, Amber 702" and tab.texts(css(".interval")) == ["3:2"]
+  grab(tab, "Amber")
+  point_at(tab, 400)
+  tab.pointer_up()
+  wait(2s)
+  expect beads_shown(tab) == "Pearl p0, Amber 386" and tab.texts(css(".interval")) == ["5:4"]
+  expect tab.texts(css(".reading span")) == ["C4", "E4 −14"]
+  tab.click("Capture the valleys")
+  expect tab.is_visible("12 notes from Strings")
+  wait(4s)
+  for key in ["q", "r", "u"] { tab.key_down(key) }
+  expect keys_heard() == [0, 386, 702]
 }
 
 // The heights come from the formula, worked out in Python. The roughest interval is 4.37 and the

@@ -28,7 +28,7 @@ def expect_refusal(file, code, reason, imports=""):
 
 
 for change, reason in [
-    ("@board = first_board()", "`board` isn't one"),
+    ("@board = first_board()", "There's no var or live value called `board` here"),
     ("pinboard.board = first_board()", "Only a var's own file can change it"),
     ("pinboard.set(first_board())", UNPROVED),
     ("pinboard.remove(0)", "never uses Board.remove"),
